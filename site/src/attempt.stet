@@ -1,0 +1,87 @@
+// The player's arrangement of a puzzle's leaves, and the moves that change it.
+import ./puzzle { Puzzle, all_grown }
+import ./rosette { Cell, Ring, ring_of }
+import ./routes { Height }
+import ./tally { changes_by_one, fills_up, tally }
+
+pub type Attempt { pub readonly puzzle: Puzzle, pub readonly leaves: List<Height?> }
+  claim @leaves.size == @puzzle.rosette.cell_count
+  claim every cell, is_rooted in @puzzle.is_rooted {
+    if is_rooted { @leaves[cell] == @puzzle.answer[cell] }
+  }
+  // No ring ever has more leaves of a height than it was given.
+  claim every ring: Ring, height: Height {
+    tally(@leaves, ring, height) <= tally(all_grown(@puzzle.answer), ring, height)
+  }
+
+pub type Refusal = rooted | none_left | different_rings
+
+pub fn Attempt.new(take puzzle: Puzzle) -> Attempt {
+  leaves = puzzle.rosette.cells()
+    .map(cell => if puzzle.is_rooted[cell] { some(puzzle.answer[cell]) } else { none })
+  Attempt { puzzle, leaves }
+}
+
+// How many leaves of this height the ring's supply still has.
+pub fn Attempt.spare(self, ring: Ring, height: Height) -> Int {
+  tally(all_grown(@puzzle.answer), ring, height) - tally(@leaves, ring, height)
+}
+
+pub fn Attempt.bare_count(self) -> Int { @leaves.count(leaf => leaf is none) }
+
+pub fn Attempt.is_complete(self) -> Bool { @leaves.all(leaf => leaf is not none) }
+
+// Takes a leaf from the ring's supply. A leaf that was in the cell goes back there.
+pub fn Attempt.place(edit self, cell: Cell, height: Height) {
+  require cell < @leaves.size
+  spec is_available = (old @leaves)[cell] == height or (old self).spare(ring_of(cell), height) > 0
+  claim succeeds == (is_available and not @puzzle.is_rooted[cell])
+  claim identical(@puzzle, old @puzzle)
+  claim @leaves == if fails { old @leaves } else { (old @leaves).with_item_at(cell, height) }
+
+  if @puzzle.is_rooted[cell] { fail Refusal.rooted }
+  if @leaves[cell] == height { return }
+  if @spare(ring_of(cell), height) == 0 { fail Refusal.none_left }
+  proof changes_by_one(@leaves, cell, height)
+  @leaves[cell] = height
+}
+
+// Returns a cell's leaf to the supply.
+pub fn Attempt.lift(edit self, cell: Cell) {
+  require cell < @leaves.size
+  claim fails == @puzzle.is_rooted[cell]
+  claim identical(@puzzle, old @puzzle)
+  claim @leaves == if fails { old @leaves } else { (old @leaves).with_item_at(cell, none) }
+
+  if @puzzle.is_rooted[cell] { fail Refusal.rooted }
+  @leaves[cell] = none
+}
+
+// Exchanges what's in two cells, either of which may be bare.
+pub fn Attempt.swap(edit self, a: Cell, b: Cell) {
+  require a < @leaves.size and b < @leaves.size
+  claim fails == (@puzzle.is_rooted[a] or @puzzle.is_rooted[b] or ring_of(a) != ring_of(b))
+  claim identical(@puzzle, old @puzzle)
+  claim @leaves
+    == if fails {
+      old @leaves
+    } else {
+      (old @leaves).with_item_at(a, old @leaves[b]).with_item_at(b, old @leaves[a])
+    }
+
+  if @puzzle.is_rooted[a] or @puzzle.is_rooted[b] { fail Refusal.rooted }
+  if ring_of(a) != ring_of(b) { fail Refusal.different_rings }
+  (first, second) = (@leaves[a], @leaves[b])
+  proof changes_by_one(@leaves, a, second)
+  @leaves[a] = second
+  proof changes_by_one(@leaves, b, first)
+  @leaves[b] = first
+}
+
+// In a complete attempt, each ring has used exactly its supply.
+pub proof fn uses_whole_supply(attempt: Attempt, ring: Ring, height: Height) {
+  claim if attempt.is_complete() { attempt.spare(ring, height) == 0 }
+
+  fills_up(attempt.leaves, ring)
+  fills_up(all_grown(attempt.puzzle.answer), ring)
+}

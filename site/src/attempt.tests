@@ -1,0 +1,35 @@
+import ./samples
+
+test "a leaf comes out of the supply, and goes back when it's replaced or lifted" {
+  var attempt = Attempt(samples.pond())
+  expect attempt.bare_count() == 7 and attempt.spare(2, 4) == 2
+  attempt.place(7, 4)
+  attempt.place(8, 4)
+  expect attempt.spare(2, 4) == 0 and attempt.spare(2, 2) == 1
+  expect attempt.place(14, 4) fails Refusal.none_left
+  attempt.place(8, 2)
+  expect attempt.spare(2, 4) == 1 and attempt.spare(2, 2) == 0
+  attempt.lift(7)
+  expect attempt.spare(2, 4) == 2 and attempt.bare_count() == 6
+}
+
+test "one ring can't borrow from another" {
+  var attempt = Attempt(samples.pond())
+  expect attempt.place(7, 5) fails Refusal.none_left
+  attempt.place(6, 5)
+  expect attempt.swap(6, 7) fails Refusal.different_rings
+}
+
+test "a rooted leaf stays where it is" {
+  var attempt = Attempt(samples.pond())
+  expect attempt.place(2, 5) fails Refusal.rooted
+  expect attempt.lift(2) fails Refusal.rooted
+  expect attempt.swap(1, 2) fails Refusal.rooted
+}
+
+test "swapping with a bare cell moves the leaf" {
+  var attempt = Attempt(samples.pond())
+  attempt.place(6, 5)
+  attempt.swap(6, 1)
+  expect attempt.leaves[1] == 5 and attempt.leaves[6] is none
+}
