@@ -1,5 +1,8 @@
-// Plants that several files' tests share.
+// Plants and helpers that several files' tests share.
+import ./attempt { Attempt }
+import ./findings { findings, is_solved }
 import ./puzzle { Puzzle, from_picture }
+import ./routes { tallest }
 
 // A pool stands at level 3 in the heart and cell 1, and spills by cells 4 and 14. Cell 4 has a dry
 // mark. The supplies are 2 for the heart; 1, 3 and 5 for the inner ring; and 2, 4 and 4 for the
@@ -13,4 +16,19 @@ pub fn pond() -> Puzzle {
         2   6!  5!
     """
   from_picture(picture) else panic("the picture is a plant")
+}
+
+// Counts the ways to finish an attempt that meet its clues, by trying them all. It gives up on an
+// attempt that leaks, which is proved to be safe.
+pub fn count_answers(attempt: Attempt) -> Int {
+  if findings(attempt).any(found => found?.outcome() == :leaks) { return 0 }
+  cell = attempt.leaves.find_where(leaf => leaf is none) else return Int(is_solved(attempt))
+  var count = 0
+  for height in 1..=tallest {
+    var next = attempt
+    next.place(cell, height) catch _ { continue }
+    count += count_answers(next)
+  }
+
+  count
 }
