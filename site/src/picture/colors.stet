@@ -1,0 +1,37 @@
+// The picture's colors. The page's chips and charts take their leaf colors from here too.
+
+pub data Color { red: F64, green: F64, blue: F64 }
+
+pub fn rgb(hex: Int) -> Color {
+  Color { red: F64(hex >> 16), green: F64((hex >> 8) & 255), blue: F64(hex & 255) }
+}
+
+pub fn Color.toward(self, other: Color, share: F64) -> Color {
+  Color {
+    red: @red + (other.red - @red) * share,
+    green: @green + (other.green - @green) * share,
+    blue: @blue + (other.blue - @blue) * share,
+  }
+}
+
+pub fn Color.lighter(self, share: F64) -> Color { @toward(rgb(0xfffde8), share) }
+
+pub fn Color.darker(self, share: F64) -> Color { @toward(rgb(0x06140f), share) }
+
+pub fn Color.css(self, opacity: F64 = 1.0) -> Text {
+  "rgb({@red.round()} {@green.round()} {@blue.round()} / {opacity.to_fixed(2)})"
+}
+
+// From a bare cell up to the tallest leaf. Like many bromeliads, the plant is wine red low down.
+const leaf_colors = [0x16302a, 0x7d2a5c, 0xb8395f, 0xe0705a, 0xe3b255, 0xa9c852, 0x58b368]
+
+// A leaf that's still growing has a color between those of two heights.
+pub fn leaf_color(height: F64) -> Color {
+  below = height.floor().to_int_clamped(0, leaf_colors.size - 2)
+  rgb(leaf_colors[below]).toward(rgb(leaf_colors[below + 1]), height - F64(below))
+}
+
+pub const ink = "#10201a"
+pub const cream = "#fff8e1"
+pub const sand = "#f6dfa8"
+pub const deep_blue = "#0b4a73"

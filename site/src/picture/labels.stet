@@ -1,0 +1,55 @@
+// The figures on the cells: each leaf's height, and each clue.
+import browser
+import ./colors { cream, deep_blue, ink, sand }
+import ./layout { Point }
+import ./shapes { Pen, fill_oval, stroke_with, write }
+import ./tadpoles
+import ../rules/routes { Height }
+
+pub data Label { height: Height?, is_rooted: Bool, clue: Int? }
+
+// A cell that has a clue shows it above the height. Everything here is drawn for a cell whose
+// radius is 100.
+pub fn paint(pen: Pen, label: Label, at: Point, radius: F64, seconds: F64) {
+  pen.save()
+  pen.translate(at.x, at.y)
+  pen.scale(radius / 100.0, radius / 100.0)
+  if label.clue is some(depth) {
+    if depth == 0 { paint_dry_mark(pen) } else { paint_tadpole_clue(pen, depth, seconds) }
+  }
+
+  if label.height is some(height) {
+    (y, size) = if label.clue is none { (-4.0, 56.0) } else { (20.0, 42.0) }
+    paint_height(pen, height, label.is_rooted, y, size)
+  }
+
+  pen.restore()
+}
+
+// A rooted leaf's height is on a dark seed, and a placed leaf's is on a pale one.
+fn paint_height(pen: Pen, height: Height, is_rooted: Bool, y: F64, size: F64) {
+  (seed, figure) = if is_rooted { ("rgb(12 28 22 / 0.72)", cream) } else { (cream, ink) }
+  fill_oval(pen, 0.0, y, size * 0.58, size * 0.58, seed)
+  write(pen, "{height}", 0.0, y, size * 0.86, figure)
+}
+
+const tag_y = -31.0
+
+fn paint_tag(pen: Pen, half_width: F64, color: Str, edge: Str) {
+  pen.begin_path()
+  pen.round_rect(-half_width, tag_y - 24.0, half_width * 2.0, 48, 24)
+  pen.fill_style = color
+  pen.fill()
+  stroke_with(pen, edge, 3.0)
+}
+
+fn paint_tadpole_clue(pen: Pen, depth: Int, seconds: F64) {
+  paint_tag(pen, 54.0, "#c9f3ff", deep_blue)
+  tadpoles.paint(pen, Point { x: -6.0, y: tag_y }, 0.0, 12.0, seconds * 5.0)
+  write(pen, "{depth}", 28.0, tag_y, 40.0, deep_blue)
+}
+
+fn paint_dry_mark(pen: Pen) {
+  paint_tag(pen, 46.0, sand, "#6b4510")
+  write(pen, "dry", 0.0, tag_y - 3.0, 34.0, "#5a380a")
+}

@@ -1,0 +1,43 @@
+// Where things are in the picture. The plant is seen from above and a little in front, so a taller
+// leaf is drawn higher up. Lengths are in thousandths of the board, a square with the heart at its
+// center.
+import ../rules/rosette { Cell, Rosette, spot_of }
+
+pub const board_size = 1000.0
+
+// How much the view flattens a circle that lies on the ground.
+pub const tilt = 0.88
+
+// Half the width of a hexagon whose corners are 1 from its center.
+pub const half_width = 0.8660254
+
+pub data Point { x: F64, y: F64 }
+
+pub fn Point.toward(self, other: Point, share: F64) -> Point {
+  Point { x: @x + (other.x - @x) * share, y: @y + (other.y - @y) * share }
+}
+
+// From a cell's center to one of its corners.
+pub table cell_radius(rosette: Rosette) -> F64 {
+  :small  => 112.0
+  :medium => 88.0
+  :large  => 73.0
+}
+
+// How far up the picture one step of height goes.
+pub fn rise(rosette: Rosette) -> F64 { cell_radius(rosette) * 0.095 }
+
+pub fn center(rosette: Rosette, cell: Cell, height: F64) -> Point {
+  spot = spot_of(cell)
+  radius = cell_radius(rosette)
+  Point {
+    x: F64(spot.column) * half_width * radius,
+    y: F64(spot.row) * 1.5 * tilt * radius - (height - 3.0) * rise(rosette),
+  }
+}
+
+// The direction from the heart to a cell, along the ground.
+pub fn bearing(cell: Cell) -> F64 {
+  spot = spot_of(cell)
+  (F64(spot.row) * 1.5).atan2(F64(spot.column) * half_width)
+}
