@@ -1,5 +1,16 @@
 // The plant that's being played.
+import router
 import ./rules/attempt { Attempt }
-import ./rules/nursery
+import ./rules/plants { Plant }
 
-pub var attempt = Attempt(nursery.grow(:medium, 46))
+pub var plant = plant_in_address()
+pub var attempt = Attempt(@plant.puzzle())
+
+pub fn plant_in_address() -> Plant {
+  plants.from_name(router.query("plant") else "") else :on_trail(1)
+}
+
+pub fn open(chosen: Plant) {
+  @plant = chosen
+  @attempt = Attempt(chosen.puzzle())
+}

@@ -1,0 +1,55 @@
+// Every plant that can be played, and the names by which links and saved games know them.
+import ./nursery
+import ./puzzle { Puzzle, from_picture }
+import ./rosette { Rosette }
+import ./trail { stops }
+
+pub type StopNumber = Int where 1 <= it <= stops.size
+
+pub type Plant = on_trail(StopNumber) | wild(rosette: Rosette, seed: u32)
+
+// A small rosette has too few cells to make a puzzle of.
+pub const wild_rosettes: List<Rosette> = [:medium, :large]
+
+pub fn whole_trail() -> List<Plant> { List.filled_by(stops.size, at => Plant.on_trail(at + 1)) }
+
+pub fn Plant.name(self) -> Text {
+  match self {
+    :on_trail(number) => "{number}"
+    :wild(rosette, seed) => "{rosette.name}-{seed}"
+  }
+}
+
+pub fn from_name(name: Str) -> Plant? {
+  (first, some(second)) = name.cut('-') else return :on_trail(try StopNumber.of(try name.to_int()))
+  rosette = try wild_rosettes.first_where(rosette => rosette.name == first)
+  :wild(rosette, try u32.of(try second.to_int()))
+}
+
+pub fn Plant.puzzle(self) -> Puzzle {
+  match self {
+    :on_trail(number) => from_picture(stops[number - 1].picture) else panic("a stop has a picture")
+    :wild(rosette, seed) => nursery.grow(rosette, seed)
+  }
+}
+
+pub fn Plant.title(self) -> Text {
+  match self {
+    :on_trail(number) => stops[number - 1].title
+    :wild(rosette, _) => "A {rosette.name} wild plant"
+  }
+}
+
+pub fn Plant.caption(self) -> Text {
+  match self {
+    :on_trail(number) => "Plant {number} of {stops.size}"
+    :wild(_, seed) => "Seed {seed}"
+  }
+}
+
+pub fn Plant.lesson(self) -> Text {
+  match self {
+    :on_trail(number) => stops[number - 1].lesson
+    :wild(_, _) => "It has one answer, which needs no guessing. Send this page's address to a friend, and they'll get the same plant."
+  }
+}
