@@ -2,10 +2,100 @@
 
 @palette { color: #3fbf8f }
 
-body { margin: 0; background: #071a15; }
+:root {
+  --night: #071a15;
+  --bark: #0d241d;
+  --well: #15332a;
+  --cream: #fff8e1;
+  --faint: #a9c4b4;
+  --sunlight: #fff3b0;
+  --water: #6fd6f5;
+  --trouble: #ffab8a;
+  --radius: 0.7rem;
+  --font-heading: "Iowan Old Style", "Palatino Linotype", Palatino, Georgia, serif;
+}
+
+body { margin: 0; background: var(--bark); }
+
+/* A leaf from the supply. Its colors are those in src/picture/colors.stet. */
+
+.leaf {
+  display: grid;
+  place-items: center;
+  width: 2.4rem;
+  height: 2.6rem;
+  margin: auto;
+  clip-path: polygon(50% 0, 100% 25%, 100% 75%, 50% 100%, 0 75%, 0 25%);
+  background: linear-gradient(160deg, rgb(255 255 255 / 0.25), transparent 60%), var(--leaf);
+  color: var(--figure, #10201a);
+  font-size: 1.25rem;
+  font-weight: 700;
+}
+
+.height-1 { --leaf: #7d2a5c; --figure: var(--cream); }
+.height-2 { --leaf: #b8395f; --figure: var(--cream); }
+.height-3 { --leaf: #e0705a; }
+.height-4 { --leaf: #e3b255; }
+.height-5 { --leaf: #a9c852; }
+.height-6 { --leaf: #58b368; }
+
+/* On a wide screen the plant fills the window, beside a panel. */
 
 .game {
   display: grid;
-  grid-template-columns: 1fr 25rem;
+  grid-template: "stage masthead" auto "stage panel" minmax(0, 1fr) / 1fr 25rem;
   height: 100dvh;
+  background: var(--bark);
+  color: var(--cream);
+}
+
+.stage { grid-area: stage; }
+
+.masthead {
+  grid-area: masthead;
+  display: flex;
+  align-items: center;
+  min-height: 3.3rem;
+  padding: 0 0.6rem 0 1.2rem;
+  border-bottom: 1px solid var(--well);
+}
+
+.masthead h1 { margin-right: auto; font-size: 1.1rem; letter-spacing: 0; }
+
+.panel {
+  grid-area: panel;
+  display: flex;
+  flex-direction: column;
+  gap: 0.7rem;
+  padding: 1rem 1.2rem;
+  overflow-y: auto;
+}
+
+.intro hgroup p {
+  margin: 0;
+  color: var(--water);
+  font-size: 0.75rem;
+  font-weight: 600;
+  letter-spacing: 0.08em;
+  text-transform: uppercase;
+}
+
+.intro h2 { font-family: var(--font-heading); font-size: 1.75rem; line-height: 1.15; }
+.lesson { margin-top: 0.3rem; color: var(--faint); line-height: 1.45; }
+
+.notice { color: var(--trouble); }
+.notice:empty { position: absolute; }
+
+/* On a tall one the supply comes straight under the plant, and the lesson comes last. */
+
+@media (max-width: 50rem) and (orientation: portrait) {
+  .game {
+    grid-template: "masthead" auto "stage" min(100vw, 58dvh) "panel" auto / 100%;
+    align-content: start;
+    height: auto;
+  }
+
+  .panel { gap: 0.55rem; padding: 0.6rem 0.7rem 1.5rem; overflow: visible; }
+  .intro { order: 1; }
+  .intro h2 { font-size: 1.35rem; }
 }

@@ -1,21 +1,31 @@
 import router
 import ./board { Board }
+import ./controls { Controls }
 import ./game
+import ./hand
+import ./supply { Supply }
 
 task follow_address {
   restart on router.url
 
   plant = game.plant_in_address()
-  if plant != game.plant { game.open(plant) }
+  if plant == game.plant { return }
+  hand.let_go()
+  game.open(plant)
 }
 
 view Page() {
   <main class="game dark">
+    <header class="masthead"><h1>"Pools for the Tadpoles"</h1></header>
     <Board/>
     <div class="panel">
-      <h1>"Pools for the Tadpoles"</h1>
-      <hgroup><p>{game.plant.caption()}</p><h2>{game.plant.title()}</h2></hgroup>
-      <p class="lesson">{game.plant.lesson()}</p>
+      <div class="intro">
+        <hgroup><p>{game.plant.caption()}</p><h2>{game.plant.title()}</h2></hgroup>
+        <p class="lesson">{game.plant.lesson()}</p>
+      </div>
+      <Supply/>
+      <Controls/>
+      <p class="notice" role="alert">{hand.notice}</p>
     </div>
   </main>
 }

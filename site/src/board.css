@@ -14,3 +14,30 @@ canvas {
   width: 100%;
   height: 100%;
 }
+
+/* The painter takes the same square as its board. */
+#board {
+  position: absolute;
+  inset: 0;
+  width: 100cqmin;
+  height: 100cqmin;
+  margin: auto;
+}
+
+#board button {
+  position: absolute;
+  min-height: 0;
+  padding: 0;
+  translate: -50% -50%;
+  clip-path: polygon(50% 0, 100% 25%, 100% 75%, 50% 100%, 0 75%, 0 25%);
+  background: none;
+  outline: none;
+  cursor: pointer;
+  -webkit-tap-highlight-color: transparent;
+}
+
+@media (hover: hover) {
+  #board button:hover { background: radial-gradient(closest-side, rgb(255 255 255 / 0.2), transparent); }
+}
+
+#board button:focus-visible:not([aria-pressed="true"]) { background: rgb(255 243 176 / 0.35); }

@@ -1,34 +1,43 @@
-// The plant, which is painted on a canvas.
+// The plant. It's painted on a canvas, and has a clear button over each cell, for the pointer, the
+// keyboard and screen readers.
 import browser
 import ./game
-import ./picture/scene { Scene }
+import ./hand
+import ./painter
+import ./picture/layout { board_size, cell_radius, center, half_width, tilt }
+import ./rules/rosette { Cell }
+import ./wording
 
 pub view Board() {
   <div class="stage">
-    <canvas
-      role="img"
-      aria-label="A bromeliad, seen from above"
-      on.mount={await animate(element)}
-    ></canvas>
+    <canvas aria-hidden="true" on.mount={await painter.animate(element)}></canvas>
+    <div
+      id="board"
+      role="group"
+      aria-label="The rosette"
+      on.click={if event.target_is_self { hand.let_go() }}
+    >
+      for cell in game.rosette.reading_order() { <CellButton cell={cell}/> }
+    </div>
   </div>
 }
 
-fn animate(canvas: HTMLCanvasElement) {
-  pen = canvas.get_context("2d") else return
-  loop {
-    now = await Window.next_frame()
-    fit_to_screen(canvas)
-    heights = game.attempt.leaves.map(leaf => leaf.map(height => F64(height)) else 0.0)
-    shown = Scene { attempt: game.attempt, heights, seconds: now / 1000.0 }
-    scene.paint(pen, F64(canvas.width), F64(canvas.height), shown)
-  }
+view CellButton(cell: Cell) {
+  height = game.attempt.leaves.get(cell) else return
+  top = center(game.rosette, cell, F64(Int(height else 0)))
+  radius = cell_radius(game.rosette)
+
+  <button
+    id="cell-{cell}"
+    class="plain"
+    aria-label={wording.describe_cell(game.attempt, cell)}
+    aria-pressed={hand.selected == cell}
+    style.left="{50.0 + percent(top.x)}%"
+    style.top="{50.0 + percent(top.y)}%"
+    style.width="{percent(2.0 * half_width * radius)}%"
+    style.height="{percent(2.0 * tilt * radius)}%"
+    on.click={hand.choose_cell(cell)}
+  ></button>
 }
 
-// More than two pixels to a point costs battery, and can hardly be seen.
-fn fit_to_screen(canvas: HTMLCanvasElement) {
-  density = min(window.device_pixel_ratio, 2.0)
-  width = (F64(canvas.client_width) * density).to_int_clamped(1, 8192)
-  height = (F64(canvas.client_height) * density).to_int_clamped(1, 8192)
-  if canvas.width != width { canvas.width = width }
-  if canvas.height != height { canvas.height = height }
-}
+fn percent(length: F64) -> F64 { length / board_size * 100.0 }

@@ -20,8 +20,8 @@ pub fn Point.toward(self, other: Point, share: F64) -> Point {
 // From a cell's center to one of its corners.
 pub table cell_radius(rosette: Rosette) -> F64 {
   :small  => 112.0
-  :medium => 88.0
-  :large  => 73.0
+  :medium => 92.0
+  :large  => 76.0
 }
 
 // How far up the picture one step of height goes.

@@ -1,0 +1,69 @@
+// What the player has chosen so far. A move takes a cell and a leaf from the supply, in either
+// order.
+import ./game
+import ./rules/rosette { Cell, Ring, ring_of }
+import ./rules/routes { Height }
+import ./wording
+
+pub data Leaf { ring: Ring, height: Height }
+
+type Choice = nothing | cell(Cell) | leaf(Leaf)
+
+var choice = Choice.nothing
+
+// Why the last move couldn't be made. It's empty if it could.
+pub var notice = ""
+
+pub live selected: Cell? = if @choice is :cell(cell) { cell } else { none }
+pub live held: Leaf? = if @choice is :leaf(leaf) { leaf } else { none }
+
+pub live can_take_back = @selected is some(cell)
+  and game.attempt.leaves.get(cell) is some(some(_))
+  and not game.attempt.puzzle.is_rooted[cell]
+
+pub fn let_go() {
+  @choice = :nothing
+  @notice = ""
+}
+
+pub fn select(cell: Cell) {
+  @choice = :cell(cell)
+  @notice = ""
+}
+
+pub fn choose_cell(cell: Cell) {
+  if @held is some(leaf) { put(leaf, cell) } else { select(cell) }
+}
+
+pub fn choose_leaf(leaf: Leaf) {
+  if @selected is some(cell) and ring_of(cell) == leaf.ring { return put(leaf, cell) }
+  if @held == leaf { return let_go() }
+  if game.attempt.spare(leaf.ring, leaf.height) == 0 {
+    @notice = wording.refusal(:none_left)
+    return
+  }
+
+  @choice = :leaf(leaf)
+  @notice = ""
+}
+
+// A move that's refused leaves the choice as it was, so that the player can try again.
+fn put(leaf: Leaf, cell: Cell) {
+  if leaf.ring != ring_of(cell) {
+    @notice = wording.refusal(:different_rings)
+    return
+  }
+
+  game.place(cell, leaf.height) catch reason {
+    @notice = wording.refusal(reason)
+    return
+  }
+
+  let_go()
+}
+
+pub fn take_back() {
+  cell = @selected else return
+  @notice = ""
+  game.lift(cell) catch reason { @notice = wording.refusal(reason) }
+}

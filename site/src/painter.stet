@@ -1,0 +1,50 @@
+// Keeps the canvas up to date with the game, and eases the picture from one state to the next.
+import browser
+import ./game
+import ./hand
+import ./picture/scene { Scene }
+
+pub fn animate(canvas: HTMLCanvasElement) {
+  pen = canvas.get_context("2d") else return
+  var painted: Scene? = none
+  var last_frame = await Window.next_frame()
+  loop {
+    now = await Window.next_frame()
+    is_calm = Window.matches_media("(prefers-reduced-motion: reduce)")
+    var next = current_scene(if is_calm { 0.0 } else { now / 1000.0 })
+    if painted is some(before) and not is_calm {
+      next.ease_from(before, (now - last_frame) / 1000.0)
+    }
+
+    last_frame = now
+
+    was_wiped = fit_to_screen(canvas)
+    if was_wiped or painted != next {
+      scene.paint(pen, F64(canvas.width), F64(canvas.height), next)
+    }
+
+    painted = next
+  }
+}
+
+fn current_scene(seconds: F64) -> Scene {
+  Scene {
+    attempt: game.attempt,
+    heights: game.attempt.leaves.map(leaf => F64(Int(leaf else 0))),
+    selected: hand.selected,
+    open_ring: hand.held?.ring,
+    seconds,
+  }
+}
+
+// Returns true if the canvas had to be resized, which wipes it. More than two pixels to a point
+// would cost battery, and could hardly be seen.
+fn fit_to_screen(canvas: HTMLCanvasElement) -> Bool {
+  density = min(window.device_pixel_ratio, 2.0)
+  width = (F64(canvas.client_width) * density).to_int_clamped(1, 8192)
+  height = (F64(canvas.client_height) * density).to_int_clamped(1, 8192)
+  if canvas.width == width and canvas.height == height { return false }
+  canvas.width = width
+  canvas.height = height
+  true
+}

@@ -1,0 +1,59 @@
+.supply { display: grid; gap: 0.3rem; }
+
+.ring {
+  display: grid;
+  grid-template-columns: 3.4rem 1fr;
+  align-items: center;
+  gap: 0.3rem;
+  padding: 0.35rem 0.4rem;
+  border-radius: 0.8rem;
+  background: var(--well);
+  transition: box-shadow 0.15s;
+}
+
+.ring.active { box-shadow: inset 0 0 0 2px var(--sunlight); }
+
+.ring-name {
+  display: grid;
+  justify-items: center;
+  gap: 0.15rem;
+  color: var(--faint);
+  font-size: 0.7rem;
+  line-height: 1.05;
+  text-align: center;
+}
+
+svg { width: 1.4rem; height: 1.4rem; }
+circle { fill: none; stroke: rgb(255 255 255 / 0.22); stroke-width: 1.4; }
+circle.this { stroke: var(--sunlight); stroke-width: 2; }
+
+.stacks { display: flex; flex-wrap: wrap; gap: 0.1rem; }
+
+.leaf-stack {
+  position: relative;
+  width: 2.9rem;
+  height: 3.1rem;
+  padding: 0;
+  border-radius: 0.6rem;
+  background: none;
+  cursor: grab;
+  transition: translate 0.12s;
+}
+
+.leaf-stack:hover { translate: 0 -2px; }
+.leaf-stack[aria-pressed="true"] { background: var(--sunlight); }
+.spent { cursor: default; }
+.spent > * { opacity: 0.28; }
+
+small {
+  position: absolute;
+  right: -0.05rem;
+  bottom: 0;
+  padding: 0 0.25rem;
+  border-radius: 1rem;
+  background: var(--night);
+  color: var(--cream);
+  font-size: 0.72rem;
+  font-weight: 600;
+  line-height: 1.4;
+}

@@ -1,0 +1,49 @@
+// The leaves that each ring still has to place, in a stack for each height.
+import ./game
+import ./hand { Leaf }
+import ./rules/rosette { Ring, ring_of }
+import ./wording
+
+pub view Supply() {
+  <section class="supply" aria-label="Supply">
+    for ring in reverse 1..=game.rosette.rim { <RingSupply ring={ring}/> }
+  </section>
+}
+
+view RingSupply(ring: Ring) {
+  heights = Set.of(game.attempt.puzzle.supply(ring)).keys()
+
+  if heights.is_empty() { return }
+
+  is_active = hand.held?.ring == ring or hand.selected.map(ring_of) == ring
+
+  <div class="ring" class.active={is_active}>
+    <span class="ring-name"><RingIcon ring={ring}/>{wording.ring_name(game.rosette, ring)}</span>
+    <div class="stacks">
+      for height in heights { <Stack leaf={Leaf { ring, height }}/> }
+    </div>
+  </div>
+}
+
+view RingIcon(ring: Ring) {
+  <svg viewBox="-10 -10 20 20" aria-hidden="true">
+    for other in 0..=game.rosette.rim {
+      <circle r={0.8 + 8.0 * F64(other) / F64(game.rosette.rim)} class.this={other == ring}/>
+    }
+  </svg>
+}
+
+view Stack(leaf: Leaf) {
+  left = game.attempt.spare(leaf.ring, leaf.height)
+
+  <button
+    class="plain leaf-stack"
+    class.spent={left == 0}
+    aria-label="{wording.ring_name(game.rosette, leaf.ring)}, height {leaf.height}: {left} left"
+    aria-pressed={hand.held == leaf}
+    on.click={hand.choose_leaf(leaf)}
+  >
+    <span class="leaf height-{leaf.height}">"{leaf.height}"</span>
+    <small>"×{left}"</small>
+  </button>
+}
