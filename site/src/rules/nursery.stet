@@ -7,9 +7,9 @@ import ./routes { Height, tallest }
 import ./water
 
 const changes_per_ring = 40
-const seedlings = 2
+const seedlings = 3
 
-// Of a few seedlings, this keeps the one that leaves the player most to do.
+// Of a few seedlings, this keeps the one that leaves the player most to decide.
 pub fn grow(rosette: Rosette, seed: Int) -> Puzzle {
   var rng = random.new(seed)
   var puzzles = List<Puzzle>()
@@ -20,8 +20,19 @@ pub fn grow(rosette: Rosette, seed: Int) -> Puzzle {
     puzzles.push(puzzle)
   }
 
-  puzzles.min_by(puzzle => puzzle.is_rooted.count(is_rooted => is_rooted))
-    else panic("there's a seedling")
+  puzzles.max_by(decisions) else panic("there's a seedling")
+}
+
+// Once the other leaves of a ring are placed, those of its commonest height take no thought.
+fn decisions(puzzle: Puzzle) -> Int {
+  var count = 0
+  for ring in 1..=puzzle.rosette.rim {
+    supply = puzzle.supply(ring)
+    count += supply.size
+      - (supply.map(height => supply.count(other => other == height)).max() else 0)
+  }
+
+  count
 }
 
 // Starts from a bowl, and keeps each random change that leaves the plant no less appealing.

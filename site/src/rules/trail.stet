@@ -131,52 +131,52 @@ pub const stops: List<Stop> = [
     title: "The long way round",
     lesson: "Water doesn't mind how far it goes. It takes the lowest way out, even from the far side of the plant.",
     picture: """
-            5!  5!  6   3!
-          6   2   1?  3?  5!
-        5!  1?  1?  6   5?  6
-      5!  1?  1?  5!  5!  2?  5!
-        6   1?  1?  2?  6!  5!
-          6   3?  3?  3   5!
-            6!  4!  2   4!
+            5!  5!  6!  4!
+          6!  1?  1?  3?  4
+        6!  2   2?  5   2!? 6!
+      4   1?  2?  3!  5   3?  2
+        6!  2?  6!  5?  1?  5!
+          6!  6   2?  6   2
+            5!  6   6   5!
       """,
   },
   Stop {
     title: "Three nurseries",
     lesson: "Take one pool at a time. Each leaf that you settle is one fewer for the others to choose from.",
     picture: """
-            4!  6   5!  5!
-          6   1?  2?  6   4!
-        6!  4!  4   5!  1?  2
-      4!  3?  2   1!  4   6!  2
-        3   1?  1?  5!  6!  5!
-          3   1?  2?  2   3
-            3   3   3   5!
+            2!  2!  1   6!
+          6   4   2!  3   2
+        4!  3?  4   1?  1?  2
+      6   2?  1?  5!  1   1?  3!
+        6   6!  4   3?  4!  6!
+          6   2?  2?  1?  5!
+            4!  6   6   5!
       """,
   },
   Stop {
     title: "Cloud forest",
     lesson: "A dry mark next to a pool is at least as tall as that pool's surface.",
     picture: """
-            4   5!  6!  4
-          4   2?  2?  2?  6!
-        2   4   6?  1?  4?  3
-      3!  1?  3   5!  6   1?  5!
-        6!  3!? 2?  2   4   4!
-          4   3!? 2?  2?  4
-            5!  4   5!  6!
+            1!  1!  6!  5
+          4!  3?  3?  2?  4!
+        3!  2?  1?  5?  6?  6!
+      4!  4!  2?  4!? 1   2?  6!
+        5   6   5   3?  1   6!
+          6!  1?  6?  2?  5
+            6!  4   5   5
       """,
   },
   Stop {
     title: "The canopy",
     lesson: "This is the top of the trail, and it takes everything that you've learned on the way up.",
     picture: """
-            2!  6   6   5!
-          6   1?  4!? 3?  5!
-        3!  1?  4   1?  6   3!
-      6   5!  3   6!  5!  1?  6
-        2!  3?  2?  1   2?  6
-          6   2?  2?  3?  6
-            5!  6   5!  2!
+            3   6   6   6
+          5!  6!  2?  2?  6
+        4!  1?  5   1?  1   5!
+      6!  2?  4!? 4!? 5   5   1!
+        1   6!  1   1?  2?  3
+          5!  1   5?  1?  3
+            6!  4!  4!  6!
       """,
   },
 ]
