@@ -22,6 +22,7 @@ canvas {
   width: 100cqmin;
   height: 100cqmin;
   margin: auto;
+  pointer-events: none;
 }
 
 #board button {
@@ -33,6 +34,7 @@ canvas {
   background: none;
   outline: none;
   cursor: pointer;
+  pointer-events: auto;
   -webkit-tap-highlight-color: transparent;
 }
 

@@ -10,13 +10,12 @@ import ./wording
 
 pub view Board() {
   <div class="stage">
-    <canvas aria-hidden="true" on.mount={await painter.animate(element)}></canvas>
-    <div
-      id="board"
-      role="group"
-      aria-label="The rosette"
-      on.click={if event.target_is_self { hand.let_go() }}
-    >
+    <canvas
+      role="presentation"
+      on.mount={await painter.animate(element)}
+      on.click={hand.let_go()}
+    ></canvas>
+    <div id="board" role="group" aria-label="The rosette">
       for cell in game.rosette.reading_order() { <CellButton cell={cell}/> }
     </div>
   </div>
