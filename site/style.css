@@ -83,9 +83,6 @@ body { margin: 0; background: var(--bark); }
 .intro h2 { font-family: var(--font-heading); font-size: 1.75rem; line-height: 1.15; }
 .lesson { margin-top: 0.3rem; color: var(--faint); line-height: 1.45; }
 
-.notice { color: var(--trouble); }
-.notice:empty { position: absolute; }
-
 /* On a tall one the supply comes straight under the plant, and the lesson comes last. */
 
 @media (max-width: 50rem) and (orientation: portrait) {

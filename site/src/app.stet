@@ -3,6 +3,7 @@ import ./board { Board }
 import ./controls { Controls }
 import ./game
 import ./hand
+import ./report { Report }
 import ./supply { Supply }
 
 task follow_address {
@@ -25,7 +26,7 @@ view Page() {
       </div>
       <Supply/>
       <Controls/>
-      <p class="notice" role="alert">{hand.notice}</p>
+      <Report/>
     </div>
   </main>
 }

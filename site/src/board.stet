@@ -23,13 +23,14 @@ pub view Board() {
 
 view CellButton(cell: Cell) {
   height = game.attempt.leaves.get(cell) else return
-  top = center(game.rosette, cell, F64(Int(height else 0)))
+  top = center(game.rosette, cell, F64((height else 0) + game.depths[cell]))
   radius = cell_radius(game.rosette)
+  water = if game.weather == :settled { ", water {game.depths[cell]} deep" } else { "" }
 
   <button
     id="cell-{cell}"
     class="plain"
-    aria-label={wording.describe_cell(game.attempt, cell)}
+    aria-label={wording.describe_cell(game.attempt, cell) + water}
     aria-pressed={hand.selected == cell}
     style.left="{50.0 + percent(top.x)}%"
     style.top="{50.0 + percent(top.y)}%"

@@ -1,11 +1,27 @@
 // The buttons under the supply.
 import icons { Icon }
+import ./game
 import ./hand
 
 pub view Controls() {
+  bare = game.attempt.bare_count()
+
   <div class="tools">
     <button class="ghost" disabled={not hand.can_take_back} on.click={hand.take_back()}>
       <Icon name={icons.eraser}/>"Take back"
+    </button>
+  </div>
+  <div class="main-buttons">
+    <button
+      id="rain"
+      disabled={bare > 0}
+      on.click={
+        hand.let_go()
+        game.rain()
+      }
+    >
+      <Icon name={icons.cloud_rain}/>
+      if bare > 0 { "{bare.with_noun("leaf", "leaves")} to place" } else { "Let it rain" }
     </button>
   </div>
 }

@@ -1,24 +1,73 @@
-// The plant that's being played.
+// The plant that's being played, and the weather on it.
 import router
 import ./rules/attempt { Attempt }
+import ./rules/findings { findings, is_solved }
 import ./rules/plants { Plant }
 import ./rules/rosette { Cell }
 import ./rules/routes { Height }
+import ./rules/water
+
+const shower_length = 2.5s
+
+// It's only ever wet while the attempt is complete, since any change to the leaves dries it.
+pub type Weather = dry | raining | settled
 
 pub var plant = plant_in_address()
 pub var attempt = Attempt(@plant.puzzle())
+pub var weather = Weather.dry
 
 pub live rosette = @attempt.puzzle.rosette
+pub live found = findings(@attempt)
+pub live is_won = @weather == :settled and is_solved(@attempt)
+
+pub live depths = if @weather == :dry {
+  List.filled(@rosette.cell_count, 0)
+} else {
+  water.depths(@rosette, @attempt.leaves)
+}
+
+// The player isn't told how a clue has turned out until the rain is over.
+pub live outcomes =
+  @found.map(finding => if @weather == :settled { finding?.outcome() } else { none })
 
 pub fn plant_in_address() -> Plant {
   plants.from_name(router.query("plant") else "") else :on_trail(1)
 }
 
 pub fn open(chosen: Plant) {
+  dry_off()
   @plant = chosen
   @attempt = Attempt(chosen.puzzle())
 }
 
-pub fn place(cell: Cell, height: Height) { @attempt.place(cell, height) }
+pub fn place(cell: Cell, height: Height) {
+  var next = @attempt
+  next.place(cell, height)
+  move_on_to(next)
+}
 
-pub fn lift(cell: Cell) { @attempt.lift(cell) }
+pub fn lift(cell: Cell) {
+  var next = @attempt
+  next.lift(cell)
+  move_on_to(next)
+}
+
+fn move_on_to(take next: Attempt) {
+  if next == @attempt { return }
+  dry_off()
+  @attempt = next
+}
+
+fn dry_off() {
+  rain.stop()
+  @weather = :dry
+}
+
+pub action rain() {
+  skip if running
+
+  if not @attempt.is_complete() { return }
+  @weather = :raining
+  await sleep(shower_length)
+  @weather = :settled
+}

@@ -1,5 +1,5 @@
 import test_tabs
-import ./playing { cell, notice, open_calm, place, stack, supply }
+import ./playing { cell, notice, open_calm, set_leaf, stack, supply }
 
 with test_tabs
 
@@ -7,7 +7,7 @@ test "a leaf is placed by choosing the cell first, or the leaf first" {
   tab = open_calm("/?plant=4")
   expect supply(tab) == ["2×1", "4×2", "1×1", "3×1", "5×1"]
   expect tab.name_of(cell(1)) == "Inner ring 1: bare, tadpole needs depth 2"
-  place(tab, 1, 1)
+  set_leaf(tab, 1, 1)
   expect tab.name_of(cell(1)) == "Inner ring 1: height 1, tadpole needs depth 2"
   tab.click(stack("Rim", 4))
   tab.click(cell(8))
@@ -17,8 +17,8 @@ test "a leaf is placed by choosing the cell first, or the leaf first" {
 
 test "a leaf that's replaced or taken back returns to the supply" {
   tab = open_calm("/?plant=4")
-  place(tab, 7, 4)
-  place(tab, 7, 2)
+  set_leaf(tab, 7, 4)
+  set_leaf(tab, 7, 2)
   expect supply(tab)[..2] == ["2×0", "4×2"]
   expect tab.is_disabled("Take back")
   tab.click(cell(7))
@@ -29,11 +29,11 @@ test "a leaf that's replaced or taken back returns to the supply" {
 
 test "a move that breaks a rule is refused, and the page says why" {
   tab = open_calm("/?plant=4")
-  place(tab, 9, 4)
+  set_leaf(tab, 9, 4)
   expect notice(tab) == "That leaf is rooted, so it stays where it is."
-  place(tab, 7, 2)
+  set_leaf(tab, 7, 2)
   expect notice(tab) == ""
-  place(tab, 8, 2)
+  set_leaf(tab, 8, 2)
   expect notice(tab) == "This ring's supply has no leaf of that height left."
   tab.click(stack("Inner ring", 5))
   tab.click(cell(8))

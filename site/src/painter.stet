@@ -2,6 +2,7 @@
 import browser
 import ./game
 import ./hand
+import ./picture/frame
 import ./picture/scene { Scene }
 
 pub fn animate(canvas: HTMLCanvasElement) {
@@ -11,7 +12,7 @@ pub fn animate(canvas: HTMLCanvasElement) {
   loop {
     now = await Window.next_frame()
     is_calm = Window.matches_media("(prefers-reduced-motion: reduce)")
-    var next = current_scene(if is_calm { 0.0 } else { now / 1000.0 })
+    var next = current_scene(is_calm, now / 1000.0)
     if painted is some(before) and not is_calm {
       next.ease_from(before, (now - last_frame) / 1000.0)
     }
@@ -20,20 +21,25 @@ pub fn animate(canvas: HTMLCanvasElement) {
 
     was_wiped = fit_to_screen(canvas)
     if was_wiped or painted != next {
-      scene.paint(pen, F64(canvas.width), F64(canvas.height), next)
+      frame.paint(pen, F64(canvas.width), F64(canvas.height), next)
     }
 
     painted = next
   }
 }
 
-fn current_scene(seconds: F64) -> Scene {
+// For someone who has asked for less motion, time stands still and no drops fall.
+fn current_scene(is_calm: Bool, seconds: F64) -> Scene {
   Scene {
     attempt: game.attempt,
     heights: game.attempt.leaves.map(leaf => F64(Int(leaf else 0))),
+    depths: game.depths,
+    fullness: if game.weather == :dry { 0.0 } else { 1.0 },
+    shower: if game.weather == :raining and not is_calm { 1.0 } else { 0.0 },
+    outcomes: game.outcomes,
     selected: hand.selected,
     open_ring: hand.held?.ring,
-    seconds,
+    seconds: if is_calm { 0.0 } else { seconds },
   }
 }
 

@@ -5,12 +5,13 @@
 //      16   5   0   2  10    5!  4!  2!T1 4!  6!
 //        15   4   3  11        5!  dry 5!  4!
 //          14  13  12            .   6!  5!
-import test_tabs { BrowserTab, css, open_blank_tab }
+import test_tabs { BrowserTab, TestColor, css, open_blank_tab, wait }
 
 // With motion reduced, the canvas is painted only when it changes, which keeps a test quick.
 pub fn open_calm(address: Str) -> BrowserTab {
   tab = open_blank_tab()
   tab.set_reduced_motion(true)
+  tab.set_frame_rate(5)
   tab.resize(1200, 800)
   tab.visit(address)
   tab
@@ -20,7 +21,7 @@ pub fn cell(number: Int) -> Text { css("#cell-{number}") }
 
 pub fn stack(ring: Str, height: Int) -> Text { css("[aria-label^='{ring}, height {height}:']") }
 
-pub fn place(tab: BrowserTab, number: Int, height: Int) {
+pub fn set_leaf(tab: BrowserTab, number: Int, height: Int) {
   tab.click(cell(number))
   tab.click(stack(if number < 7 { "Inner ring" } else { "Rim" }, height))
 }
@@ -31,3 +32,35 @@ pub fn supply(tab: BrowserTab) -> List<Text> {
 }
 
 pub fn notice(tab: BrowserTab) -> Text { tab.texts(css(".notice")).join("") }
+
+pub const answer: List<(Int, Int)> = [(1, 1), (4, 3), (6, 5), (7, 4), (8, 4), (14, 2)]
+
+// The rim's 2 is beside the pool, which drains down to it.
+pub const leaky: List<(Int, Int)> = [(1, 1), (4, 3), (6, 5), (7, 4), (8, 2), (14, 4)]
+
+pub fn set_leaves(tab: BrowserTab, moves: [(Int, Int)]) {
+  for (number, height) in moves { set_leaf(tab, number, height) }
+}
+
+pub fn let_it_rain(tab: BrowserTab) {
+  tab.click("Let it rain")
+  wait(3s)
+}
+
+pub fn wait_for_paint() { wait(250ms) }
+
+// The canvas's color near a cell's middle. The offsets are shares of the cell's width and height.
+pub fn color_in(tab: BrowserTab, number: Int, across: F64, down: F64) -> TestColor {
+  (box, canvas) = (tab.bounding_box(cell(number)), tab.bounding_box(css("canvas")))
+  x = box.x - canvas.x + box.width * (0.5 + across)
+  y = box.y - canvas.y + box.height * (0.5 + down)
+  tab.color_at(css("canvas"), x, y)
+}
+
+pub fn cells_painted_wet(tab: BrowserTab) -> List<Int> {
+  wait_for_paint()
+  List.filled_by(19, number => number).filter(number => {
+    color = color_in(tab, number, -0.3, 0.05)
+    color.b > 150 and color.b > color.r + 80
+  })
+}

@@ -6,7 +6,7 @@ import ./shapes { Pen, fill_oval, stroke_with, write }
 import ./tadpoles
 import ../rules/routes { Height }
 
-pub data Label { height: Height?, is_rooted: Bool, clue: Int? }
+pub data Label { height: Height?, is_rooted: Bool, clue: Int?, is_met: Bool? }
 
 // A cell that has a clue shows it above the height. Everything here is drawn for a cell whose
 // radius is 100.
@@ -18,6 +18,7 @@ pub fn paint(pen: Pen, label: Label, at: Point, radius: F64, seconds: F64) {
     if depth == 0 { paint_dry_mark(pen) } else { paint_tadpole_clue(pen, depth, seconds) }
   }
 
+  if label.is_met is some(is_met) { paint_verdict(pen, is_met) }
   if label.height is some(height) {
     (y, size) = if label.clue is none { (-4.0, 56.0) } else { (20.0, 42.0) }
     paint_height(pen, height, label.is_rooted, y, size)
@@ -47,6 +48,26 @@ fn paint_tadpole_clue(pen: Pen, depth: Int, seconds: F64) {
   paint_tag(pen, 54.0, "#c9f3ff", deep_blue)
   tadpoles.paint(pen, Point { x: -6.0, y: tag_y }, 0.0, 12.0, seconds * 5.0)
   write(pen, "{depth}", 28.0, tag_y, 40.0, deep_blue)
+}
+
+// A tick or a cross, on the corner of the clue's tag.
+fn paint_verdict(pen: Pen, is_met: Bool) {
+  (x, y) = (55.0, tag_y - 22.0)
+  fill_oval(pen, x, y, 19.0, 19.0, if is_met { "#17803d" } else { "#d92d20" })
+  stroke_with(pen, cream, 3.0)
+  pen.begin_path()
+  if is_met {
+    pen.move_to(x - 9.0, y + 1.0)
+    pen.line_to(x - 3.0, y + 7.0)
+    pen.line_to(x + 9.0, y - 6.0)
+  } else {
+    for side in [-7.0, 7.0] {
+      pen.move_to(x - side, y - 7.0)
+      pen.line_to(x + side, y + 7.0)
+    }
+  }
+
+  stroke_with(pen, "white", 5.0)
 }
 
 fn paint_dry_mark(pen: Pen) {

@@ -1,0 +1,19 @@
+.tools { display: flex; justify-content: space-between; }
+.tools button { padding-inline: 0.5rem; color: var(--faint); }
+
+.main-buttons { display: flex; gap: 0.5rem; }
+
+.main-buttons button {
+  min-height: 3rem;
+  padding-inline: 1.1rem;
+  border: 0;
+  background: var(--well);
+  color: var(--cream);
+  font-size: 1.05rem;
+  font-weight: 600;
+}
+
+#rain { flex: 1; }
+#rain:disabled { color: var(--faint); opacity: 0.75; }
+#rain:enabled { background: linear-gradient(#8be3fb, #4bbde8); color: #06304d; }
+.main-buttons button:enabled:hover { filter: brightness(1.12); }

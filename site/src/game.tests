@@ -1,0 +1,49 @@
+import test_tabs { css, wait }
+import ./playing {
+  answer, cell, cells_painted_wet, color_in, leaky, let_it_rain, open_calm, set_leaf, set_leaves,
+}
+
+with test_tabs
+
+test "it can't rain until every cell has a leaf" {
+  tab = open_calm("/?plant=4")
+  expect tab.is_disabled("6 leaves to place")
+  set_leaves(tab, answer[1..])
+  expect tab.is_disabled("1 leaf to place")
+  set_leaf(tab, 1, 1)
+  expect tab.is_enabled("Let it rain")
+}
+
+test "the right leaves fill the pool to the tadpoles' depths" {
+  tab = open_calm("/?plant=4")
+  set_leaves(tab, answer)
+  expect cells_painted_wet(tab).is_empty() and tab.count(css(".verdict")) == 0
+  let_it_rain(tab)
+  expect cells_painted_wet(tab) == [0, 1]
+  expect color_in(tab, 1, -0.3, 0.05).g < color_in(tab, 0, -0.3, 0.05).g  // Deeper is darker.
+  expect tab.name_of(cell(1)) == "Inner ring 1: height 1, tadpole needs depth 2, water 2 deep"
+  expect tab.name_of(cell(4)) == "Inner ring 4: height 3, dry mark, water 0 deep"
+  expect tab.is_visible("Every pool is just right") and tab.is_visible("2 tadpoles have a home.")
+}
+
+test "the rain fills a wrong attempt too, and marks the clues that it misses" {
+  tab = open_calm("/?plant=4")
+  set_leaves(tab, leaky)
+  let_it_rain(tab)
+  expect cells_painted_wet(tab) == [1]
+  expect tab.texts(css(".verdict")) == ["The rain missed 2 of 3 clues."]
+  is_crossed = [0, 1, 4].map(number => color_in(tab, number, 0.39, -0.3).r > 180)
+  expect is_crossed == [true, true, false]
+}
+
+test "changing a leaf while it rains stops the rain, and no verdict follows" {
+  tab = open_calm("/?plant=4")
+  set_leaves(tab, answer)
+  tab.click("Let it rain")
+  wait(1s)
+  tab.click(cell(7))
+  tab.click("Take back")
+  set_leaf(tab, 7, 4)
+  wait(3s)
+  expect cells_painted_wet(tab).is_empty() and tab.count(css(".verdict")) == 0
+}

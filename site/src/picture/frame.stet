@@ -1,0 +1,73 @@
+// Paints a scene, from the back of the picture to the front.
+import browser
+import ./foliage
+import ./labels { Label }
+import ./layout { board_size, cell_radius }
+import ./leaves
+import ./pools
+import ./scene { Scene }
+import ./shapes { Pen, outline_hexagon, stroke_with }
+import ./shower
+import ../rules/rosette { Cell, ring_of }
+
+// The board is the largest square that fits in the middle of the canvas, as it is in board.css.
+pub fn paint(pen: Pen, width: F64, height: F64, scene: Scene) {
+  scale = min(width, height) / board_size
+  pen.reset()
+  pen.translate(width / 2.0, height / 2.0)
+  pen.scale(scale, scale)
+  pen.line_cap = :round
+  pen.line_join = :round
+
+  rosette = scene.attempt.puzzle.rosette
+  foliage.paint(pen, rosette, scene.seconds)
+  for cell in rosette.reading_order() { paint_cell(pen, scene, cell) }
+
+  // Labels go over the whole plant, so that a tall leaf never hides the one behind it.
+  for cell in rosette.cells() { paint_label(pen, scene, cell) }
+  shower.paint(pen, width / scale, height / scale, scene.shower, scene.seconds)
+}
+
+fn paint_cell(pen: Pen, scene: Scene, cell: Cell) {
+  puzzle = scene.attempt.puzzle
+  (surface, radius) = (scene.surface(cell), cell_radius(puzzle.rosette))
+  leaves.paint(pen, puzzle.rosette, cell, scene.heights[cell])
+  if scene.depth(cell) > 0.0 {
+    pools.paint(pen, surface, radius, scene.depth(cell))
+    pools.paint_ripples(
+      pen,
+      surface,
+      radius,
+      cell,
+      scene.seconds,
+      if scene.shower > 0.3 { 4 } else { 1 },
+    )
+  }
+
+  if scene.selected == cell {
+    outline_hexagon(pen, surface, radius * 0.9)
+    stroke_with(pen, "rgb(6 20 15 / 0.6)", 13.0)
+    stroke_with(pen, "#fff3b0", 7.0)
+  } else if scene.open_ring == ring_of(cell) and not puzzle.is_rooted[cell] {
+    outline_hexagon(pen, surface, radius * 0.9)
+    stroke_with(pen, "rgb(255 243 176 / 0.8)", 4.0)
+  }
+}
+
+fn paint_label(pen: Pen, scene: Scene, cell: Cell) {
+  puzzle = scene.attempt.puzzle
+  label = Label {
+    height: scene.attempt.leaves[cell],
+    is_rooted: puzzle.is_rooted[cell],
+    clue: puzzle.clues[cell],
+    is_met: scene.outcomes[cell].map(outcome => outcome == :met),
+  }
+
+  labels.paint(
+    pen,
+    label,
+    scene.surface(cell),
+    cell_radius(puzzle.rosette),
+    scene.seconds + F64(cell),
+  )
+}
