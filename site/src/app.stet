@@ -3,6 +3,7 @@ import ./board { Board }
 import ./controls { Controls }
 import ./game
 import ./hand
+import ./hint
 import ./report { Report }
 import ./supply { Supply }
 
@@ -12,6 +13,7 @@ task follow_address {
   plant = game.plant_in_address()
   if plant == game.plant { return }
   hand.let_go()
+  hint.close()
   game.open(plant)
 }
 

@@ -3,6 +3,7 @@
 import browser
 import ./game
 import ./hand
+import ./hint
 import ./painter
 import ./picture/layout { board_size, cell_radius, center, half_width, tilt }
 import ./rules/rosette { Cell }
@@ -36,8 +37,13 @@ view CellButton(cell: Cell) {
     style.top="{50.0 + percent(top.y)}%"
     style.width="{percent(2.0 * half_width * radius)}%"
     style.height="{percent(2.0 * tilt * radius)}%"
-    on.click={hand.choose_cell(cell)}
+    on.click={choose(cell)}
   ></button>
+}
+
+fn choose(cell: Cell) {
+  hand.choose_cell(cell)
+  if hand.selected == cell { hint.follow(cell) }
 }
 
 fn percent(length: F64) -> F64 { length / board_size * 100.0 }

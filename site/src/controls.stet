@@ -2,6 +2,7 @@
 import icons { Icon }
 import ./game
 import ./hand
+import ./hint
 
 pub view Controls() {
   bare = game.attempt.bare_count()
@@ -12,6 +13,10 @@ pub view Controls() {
     </button>
   </div>
   <div class="main-buttons">
+    <button on.click={hint.show_next()}>
+      <Icon name={icons.route}/>
+      if hint.traced is none { "Hint" } else { "Next hint" }
+    </button>
     <button
       id="rain"
       disabled={bare > 0}

@@ -2,6 +2,7 @@
 import browser
 import ./game
 import ./hand
+import ./hint
 import ./picture/frame
 import ./picture/scene { Scene }
 
@@ -37,6 +38,8 @@ fn current_scene(is_calm: Bool, seconds: F64) -> Scene {
     fullness: if game.weather == :dry { 0.0 } else { 1.0 },
     shower: if game.weather == :raining and not is_calm { 1.0 } else { 0.0 },
     outcomes: game.outcomes,
+    traced: hint.traced,
+    trace: hint.finding,
     selected: hand.selected,
     open_ring: hand.held?.ring,
     seconds: if is_calm { 0.0 } else { seconds },

@@ -1,11 +1,14 @@
 // What the page has to tell the player about the attempt.
 import ./game
 import ./hand
+import ./hint
+import ./hint_card { HintCard }
 
 pub view Report() {
   <p class="notice" role="alert">{hand.notice}</p>
   <div class="report" role="status">
     if game.is_won { <Success/> } else if game.weather == :settled { <Shortfall/> }
+    if hint.traced is some(cell) { <HintCard cell={cell}/> }
   </div>
 }
 

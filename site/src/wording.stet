@@ -1,5 +1,6 @@
-// The words that the page uses for cells, and for moves that can't be made.
+// The words that the page uses for cells, hints, and moves that can't be made.
 import ./rules/attempt { Attempt, Refusal }
+import ./rules/findings { Finding }
 import ./rules/rosette { Cell, Ring, Rosette, ring_of }
 
 pub fn ring_name(rosette: Rosette, ring: Ring) -> Text {
@@ -36,4 +37,58 @@ pub table refusal(reason: Refusal) -> Str {
   :rooted          => "That leaf is rooted, so it stays where it is."
   :none_left       => "This ring's supply has no leaf of that height left."
   :different_rings => "A leaf can only go in its own ring."
+}
+
+pub fn describe_route(attempt: Attempt, route: [Cell]) -> Text {
+  "The route: {route.map(cell => cell_name(attempt.puzzle.rosette, cell)).join(", ")}, and out"
+}
+
+// A hint's title and its explanation.
+pub fn hint(attempt: Attempt, cell: Cell, found: Finding?) -> (Text, Text) {
+  if attempt.leaves[cell] is none {
+    return ("Nothing to trace yet", "Give this cell a leaf, and a hint can follow its water out.")
+  }
+
+  finding = found
+    else return (
+      "No way out yet",
+      "A hint only crosses leaves that are in place, and none lead from here to the rim.",
+    )
+
+  if finding.wanted == 0 {
+    dry_mark_hint(finding, attempt.is_complete())
+  } else {
+    tadpole_hint(finding, attempt.is_complete())
+  }
+}
+
+fn tadpole_hint(finding: Finding, is_complete: Bool) -> (Text, Text) {
+  needs = "This tadpole needs the water to stand at {finding.height + finding.wanted}"
+  lowest = lowest_escape(finding, is_complete)
+  match finding.outcome() {
+    :leaks => ("A leak", "{needs}, but it escapes at {finding.escape.barrier}.")
+    :met => (if is_complete { "Just right" } else { "Right so far" }, "{needs}, and {lowest}.")
+    :too_deep =>
+      (if is_complete { "Too deep" } else { "Too deep so far" }, "{needs}, but {lowest}.")
+  }
+}
+
+fn dry_mark_hint(finding: Finding, is_complete: Bool) -> (Text, Text) {
+  if finding.outcome() == :met {
+    return (
+      "It drains",
+      "Nothing on this route is taller than {finding.height}, so the leaf stays dry.",
+    )
+  }
+
+  title = if is_complete { "Under water" } else { "Under water so far" }
+  (
+    title,
+    "To stay dry, this leaf needs a way out at {finding.height}, but {lowest_escape(finding, is_complete)}.",
+  )
+}
+
+// While some cells are bare, one of them could still open a lower way out.
+fn lowest_escape(finding: Finding, is_complete: Bool) -> Text {
+  "its lowest escape {if is_complete { "is" } else { "so far is" }} at {finding.escape.barrier}"
 }

@@ -8,6 +8,7 @@ import ./pools
 import ./scene { Scene }
 import ./shapes { Pen, outline_hexagon, stroke_with }
 import ./shower
+import ./streams
 import ../rules/rosette { Cell, ring_of }
 
 // The board is the largest square that fits in the middle of the canvas, as it is in board.css.
@@ -21,7 +22,12 @@ pub fn paint(pen: Pen, width: F64, height: F64, scene: Scene) {
 
   rosette = scene.attempt.puzzle.rosette
   foliage.paint(pen, rosette, scene.seconds)
-  for cell in rosette.reading_order() { paint_cell(pen, scene, cell) }
+  for cell in rosette.reading_order() {
+    paint_cell(pen, scene, cell)
+    paint_highlight(pen, scene, cell)
+  }
+
+  if scene.trace is some(finding) { streams.paint_trace(pen, scene, finding) }
 
   // Labels go over the whole plant, so that a tall leaf never hides the one behind it.
   for cell in rosette.cells() { paint_label(pen, scene, cell) }
@@ -42,6 +48,20 @@ fn paint_cell(pen: Pen, scene: Scene, cell: Cell) {
       scene.seconds,
       if scene.shower > 0.3 { 4 } else { 1 },
     )
+  }
+}
+
+// Outlines the cells that matter just now, and shades those that a hint's route doesn't cross.
+fn paint_highlight(pen: Pen, scene: Scene, cell: Cell) {
+  puzzle = scene.attempt.puzzle
+  (surface, radius) = (scene.surface(cell), cell_radius(puzzle.rosette))
+  if scene.traced == cell {
+    outline_hexagon(pen, surface, radius * 0.9)
+    stroke_with(pen, "white", 6.0)
+  } else if scene.trace is some(finding) and not finding.escape.route.has(cell) {
+    outline_hexagon(pen, surface, radius)
+    pen.fill_style = "rgb(6 20 15 / 0.35)"
+    pen.fill()
   }
 
   if scene.selected == cell {

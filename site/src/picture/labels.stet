@@ -29,7 +29,7 @@ pub fn paint(pen: Pen, label: Label, at: Point, radius: F64, seconds: F64) {
 
 // A rooted leaf's height is on a dark seed, and a placed leaf's is on a pale one.
 fn paint_height(pen: Pen, height: Height, is_rooted: Bool, y: F64, size: F64) {
-  (seed, figure) = if is_rooted { ("rgb(12 28 22 / 0.72)", cream) } else { (cream, ink) }
+  (seed, figure) = if is_rooted { ("#22362c", cream) } else { (cream, ink) }
   fill_oval(pen, 0.0, y, size * 0.58, size * 0.58, seed)
   write(pen, "{height}", 0.0, y, size * 0.86, figure)
 }

@@ -1,7 +1,7 @@
 // All that one frame of the picture shows.
 import ./layout { Point, center }
 import ../rules/attempt { Attempt }
-import ../rules/findings { Outcome }
+import ../rules/findings { Finding, Outcome }
 import ../rules/rosette { Cell, Ring }
 
 const seconds_to_fill = 2.2
@@ -17,6 +17,9 @@ pub data Scene {
   shower: F64,
   // How each clue has turned out, once the rain is over.
   outcomes: List<Outcome?>,
+  // The cell that a hint is about, and its escape if it has one.
+  traced: Cell?,
+  trace: Finding?,
   selected: Cell?,
   // The ring that the leaf in the player's hand belongs to.
   open_ring: Ring?,

@@ -1,0 +1,23 @@
+// A hint in words, with its route drawn from the side.
+import icons { Icon }
+import ./game
+import ./hint
+import ./rules/rosette { Cell }
+import ./side_view { SideView }
+import ./wording
+
+pub view HintCard(cell: Cell) {
+  (title, detail) = wording.hint(game.attempt, cell, hint.finding)
+
+  <div class="hint" class.leak={hint.finding?.outcome() == :leaks}>
+    <header>
+      <h3>{title}</h3>
+      <small>{wording.cell_name(game.rosette, cell)}</small>
+      <button class="ghost icon small" aria-label="Close the hint" on.click={hint.close()}>
+        <Icon name={icons.x}/>
+      </button>
+    </header>
+    <p>{detail}</p>
+    if hint.finding is some(finding) { <SideView finding={finding}/> }
+  </div>
+}
