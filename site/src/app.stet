@@ -1,4 +1,5 @@
 import router
+import widgets/tooltips { Tooltips }
 import ./board { Board }
 import ./controls { Controls }
 import ./game
@@ -30,5 +31,6 @@ view Page() {
       <Controls/>
       <Report/>
     </div>
+    <Tooltips/>
   </main>
 }

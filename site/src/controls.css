@@ -1,4 +1,5 @@
-.tools { display: flex; justify-content: space-between; }
+.tools { display: flex; }
+.tools .end { margin-left: auto; }
 .tools button { padding-inline: 0.5rem; color: var(--faint); }
 
 .main-buttons { display: flex; gap: 0.5rem; }

@@ -11,6 +11,33 @@ pub view Controls() {
     <button class="ghost" disabled={not hand.can_take_back} on.click={hand.take_back()}>
       <Icon name={icons.eraser}/>"Take back"
     </button>
+    <button
+      class="ghost icon end"
+      aria-label="Undo"
+      data-tip="Undo"
+      disabled={not game.can_undo}
+      on.click={game.step_back()}
+    >
+      <Icon name={icons.undo_2}/>
+    </button>
+    <button
+      class="ghost icon"
+      aria-label="Redo"
+      data-tip="Redo"
+      disabled={not game.can_redo}
+      on.click={game.step_forward()}
+    >
+      <Icon name={icons.redo_2}/>
+    </button>
+    <button
+      class="ghost icon"
+      aria-label="Start over"
+      data-tip="Start over"
+      disabled={game.is_untouched}
+      on.click={game.clear()}
+    >
+      <Icon name={icons.rotate_ccw}/>
+    </button>
   </div>
   <div class="main-buttons">
     <button on.click={hint.show_next()}>

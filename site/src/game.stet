@@ -1,5 +1,6 @@
 // The plant that's being played, and the weather on it.
 import router
+import extra/undo
 import ./rules/attempt { Attempt }
 import ./rules/findings { findings, is_solved }
 import ./rules/plants { Plant }
@@ -15,8 +16,12 @@ pub type Weather = dry | raining | settled
 pub var plant = plant_in_address()
 pub var attempt = Attempt(@plant.puzzle())
 pub var weather = Weather.dry
+var history = undo.History<Attempt>.new()
 
 pub live rosette = @attempt.puzzle.rosette
+pub live can_undo = @history.can_undo()
+pub live can_redo = @history.can_redo()
+pub live is_untouched = @attempt == Attempt(@attempt.puzzle)
 pub live found = findings(@attempt)
 pub live is_won = @weather == :settled and is_solved(@attempt)
 
@@ -36,6 +41,7 @@ pub fn plant_in_address() -> Plant {
 
 pub fn open(chosen: Plant) {
   dry_off()
+  @history.clear()
   @plant = chosen
   @attempt = Attempt(chosen.puzzle())
 }
@@ -52,9 +58,20 @@ pub fn lift(cell: Cell) {
   move_on_to(next)
 }
 
+pub fn clear() { move_on_to(Attempt(@attempt.puzzle)) }
+
+pub fn step_back() {
+  if @history.undo(edit @attempt) { dry_off() }
+}
+
+pub fn step_forward() {
+  if @history.redo(edit @attempt) { dry_off() }
+}
+
 fn move_on_to(take next: Attempt) {
   if next == @attempt { return }
   dry_off()
+  @history.record(@attempt)
   @attempt = next
 }
 

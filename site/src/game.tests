@@ -47,3 +47,24 @@ test "changing a leaf while it rains stops the rain, and no verdict follows" {
   wait(3s)
   expect cells_painted_wet(tab).is_empty() and tab.count(css(".verdict")) == 0
 }
+
+test "undo and redo step through the moves, and starting over can be undone" {
+  tab = open_calm("/?plant=4")
+  expect tab.is_disabled("Undo") and tab.is_disabled("Redo") and tab.is_disabled("Start over")
+  set_leaves(tab, [(7, 4), (7, 2)])
+  tab.click("Undo")
+  expect tab.name_of(cell(7)) == "Rim 1: height 4"
+  tab.click("Redo")
+  tab.click("Start over")
+  expect tab.name_of(cell(7)) == "Rim 1: bare"
+  tab.click("Undo")
+  expect tab.name_of(cell(7)) == "Rim 1: height 2"
+}
+
+test "undoing after the rain dries the plant" {
+  tab = open_calm("/?plant=4")
+  set_leaves(tab, answer)
+  let_it_rain(tab)
+  tab.click("Undo")
+  expect tab.count(css(".verdict")) == 0 and tab.is_disabled("1 leaf to place")
+}
