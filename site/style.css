@@ -96,3 +96,6 @@ body { margin: 0; background: var(--bark); }
   .intro { order: 1; }
   .intro h2 { font-size: 1.35rem; }
 }
+
+dialog { background: var(--bark); color: var(--cream); }
+dialog h2 { font-family: var(--font-heading); font-size: 1.5rem; }

@@ -5,6 +5,8 @@ import ./controls { Controls }
 import ./game
 import ./hand
 import ./hint
+import ./keyboard
+import ./masthead { Masthead }
 import ./report { Report }
 import ./supply { Supply }
 
@@ -13,14 +15,14 @@ task follow_address {
 
   plant = game.plant_in_address()
   if plant == game.plant { return }
-  hand.let_go()
+  hand.reset()
   hint.close()
   game.open(plant)
 }
 
 view Page() {
-  <main class="game dark">
-    <header class="masthead"><h1>"Pools for the Tadpoles"</h1></header>
+  <main class="game dark" on.keydown={keyboard.press(event)}>
+    <Masthead/>
     <Board/>
     <div class="panel">
       <div class="intro">

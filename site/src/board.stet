@@ -33,6 +33,7 @@ view CellButton(cell: Cell) {
     class="plain"
     aria-label={wording.describe_cell(game.attempt, cell) + water}
     aria-pressed={hand.selected == cell}
+    tabindex={if hand.last_cell == cell { 0 } else { -1 }}
     style.left="{50.0 + percent(top.x)}%"
     style.top="{50.0 + percent(top.y)}%"
     style.width="{percent(2.0 * half_width * radius)}%"

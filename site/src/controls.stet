@@ -44,14 +44,7 @@ pub view Controls() {
       <Icon name={icons.route}/>
       if hint.traced is none { "Hint" } else { "Next hint" }
     </button>
-    <button
-      id="rain"
-      disabled={bare > 0}
-      on.click={
-        hand.let_go()
-        game.rain()
-      }
-    >
+    <button id="rain" disabled={bare > 0} on.click={hand.ask_for_rain()}>
       <Icon name={icons.cloud_rain}/>
       if bare > 0 { "{bare.with_noun("leaf", "leaves")} to place" } else { "Let it rain" }
     </button>

@@ -11,6 +11,9 @@ type Choice = nothing | cell(Cell) | leaf(Leaf)
 
 var choice = Choice.nothing
 
+// Where the keyboard goes back to. Every rosette has a heart, so it starts there.
+pub var last_cell: Cell = 0
+
 // Why the last move couldn't be made. It's empty if it could.
 pub var notice = ""
 
@@ -26,7 +29,13 @@ pub fn let_go() {
   @notice = ""
 }
 
+pub fn reset() {
+  let_go()
+  @last_cell = 0
+}
+
 pub fn select(cell: Cell) {
+  @last_cell = cell
   @choice = :cell(cell)
   @notice = ""
 }
@@ -60,6 +69,24 @@ fn put(leaf: Leaf, cell: Cell) {
   }
 
   let_go()
+  @last_cell = cell
+}
+
+// The cell stays selected, so that the arrow keys go on from there.
+pub fn type_height(height: Height) {
+  cell = @selected else return
+  put(Leaf { ring: ring_of(cell), height }, cell)
+  @choice = :cell(cell)
+}
+
+pub fn ask_for_rain() {
+  if not game.attempt.is_complete() {
+    @notice = "It can only rain once every cell has a leaf."
+    return
+  }
+
+  let_go()
+  game.rain()
 }
 
 pub fn take_back() {

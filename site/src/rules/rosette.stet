@@ -61,3 +61,22 @@ pub fn Rosette.neighbors(self, cell: Cell) -> List<Cell> {
 pub fn Rosette.reading_order(self) -> List<Cell> {
   @cells().sorted_by(cell => (spot_of(cell).row, spot_of(cell).column))
 }
+
+pub type Direction = left | right | up | down
+
+// The next cell in a direction, or the same one at the plant's edge. No cell is straight above
+// another, so up and down zigzag, in such a way that one undoes the other.
+pub fn Rosette.step(self, from: Cell, direction: Direction) -> Cell {
+  Spot { column, row } = spot_of(from)
+  lean = if row % 2 == 0 { 1 } else { -1 }
+  (across, down) = match direction {
+    :left => (-2, 0)
+    :right => (2, 0)
+    :up => (lean, -1)
+    :down => (lean, 1)
+  }
+
+  in_row = @neighbors(from).filter(cell => spot_of(cell).row == row + down)
+  in_row.first_where(cell => spot_of(cell).column == column + across)
+    else if down == 0 { from } else { in_row.first() else from }
+}

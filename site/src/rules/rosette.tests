@@ -14,3 +14,8 @@ test "a cell has fewer than six neighbors just when it's on the rim" (rosette: R
 expect Rosette.medium.neighbors(1) == [0, 2, 6, 7, 8, 9]
 expect Rosette.medium.neighbors(8) == [1, 7, 9]
 expect Rosette.small.reading_order() == [6, 1, 5, 0, 2, 4, 3]
+
+expect Direction.all.map(direction => Rosette.medium.step(0, direction)) == [5, 2, 1, 3]
+expect Rosette.medium.step(1, :down) == 0 and Rosette.medium.step(1, :up) == 7
+expect Rosette.medium.step(10, :right) == 10 and Rosette.medium.step(7, :up) == 7
+expect Rosette.medium.step(10, :up) == 9

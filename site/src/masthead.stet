@@ -1,0 +1,20 @@
+// The page's title, and the buttons that aren't about one plant.
+import icons { Icon }
+import ./help { Help }
+
+pub view Masthead() {
+  var shows_help = false
+
+  <div class="masthead">
+    <h1>"Pools for the Tadpoles"</h1>
+    <button
+      class="ghost icon"
+      aria-label="How to play"
+      data-tip="How to play"
+      on.click={@shows_help = true}
+    >
+      <Icon name={icons.circle_question_mark}/>
+    </button>
+  </div>
+  if @shows_help { <Help on.close={@shows_help = false}/> }
+}
