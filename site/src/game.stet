@@ -1,9 +1,11 @@
 // The plant that's being played, and the weather on it.
 import router
+import storage
 import extra/undo
 import ./rules/attempt { Attempt }
 import ./rules/findings { findings, is_solved }
 import ./rules/plants { Plant }
+import ./rules/progress { Progress }
 import ./rules/rosette { Cell }
 import ./rules/routes { Height }
 import ./rules/water
@@ -13,9 +15,12 @@ const shower_length = 2.5s
 // It's only ever wet while the attempt is complete, since any change to the leaves dries it.
 pub type Weather = dry | raining | settled
 
+live saved = storage.slot("progress", Progress {}, on.outside_change: catch_up())
+pub live progress = @saved.value
+
 pub var plant = plant_in_address()
-pub var attempt = Attempt(@plant.puzzle())
-pub var weather = Weather.dry
+pub var attempt = @progress.resume(@plant, @plant.puzzle())
+pub var weather = weather_on_arrival()
 var history = undo.History<Attempt>.new()
 
 pub live rosette = @attempt.puzzle.rosette
@@ -35,15 +40,32 @@ pub live depths = if @weather == :dry {
 pub live outcomes =
   @found.map(finding => if @weather == :settled { finding?.outcome() } else { none })
 
+// An address that names no plant leads to wherever the player has got to on the trail.
 pub fn plant_in_address() -> Plant {
-  plants.from_name(router.query("plant") else "") else :on_trail(1)
+  plants.from_name(router.query("plant") else "") else @progress.next_on_trail() else :on_trail(1)
 }
 
 pub fn open(chosen: Plant) {
+  @plant = chosen
+  take_up(@progress.resume(chosen, chosen.puzzle()))
+}
+
+// Another tab may have moved this plant's leaves.
+fn catch_up() {
+  latest = @progress.resume(@plant, @attempt.puzzle)
+  if latest != @attempt { take_up(latest) }
+}
+
+fn take_up(take resumed: Attempt) {
   dry_off()
   @history.clear()
-  @plant = chosen
-  @attempt = Attempt(chosen.puzzle())
+  @attempt = resumed
+  @weather = weather_on_arrival()
+}
+
+// A plant that was left with its tadpoles in it still has its pools.
+fn weather_on_arrival() -> Weather {
+  if @progress.is_raised(@plant) and is_solved(@attempt) { :settled } else { :dry }
 }
 
 pub fn place(cell: Cell, height: Height) {
@@ -61,18 +83,24 @@ pub fn lift(cell: Cell) {
 pub fn clear() { move_on_to(Attempt(@attempt.puzzle)) }
 
 pub fn step_back() {
-  if @history.undo(edit @attempt) { dry_off() }
+  if @history.undo(edit @attempt) { after_move() }
 }
 
 pub fn step_forward() {
-  if @history.redo(edit @attempt) { dry_off() }
+  if @history.redo(edit @attempt) { after_move() }
 }
 
 fn move_on_to(take next: Attempt) {
   if next == @attempt { return }
-  dry_off()
   @history.record(@attempt)
   @attempt = next
+  after_move()
+}
+
+fn after_move() {
+  dry_off()
+  (played, latest) = (@plant, @attempt)
+  @saved.change(it => it.keep(played, latest))
 }
 
 fn dry_off() {
@@ -87,4 +115,6 @@ pub action rain() {
   @weather = :raining
   await sleep(shower_length)
   @weather = :settled
+  played = @plant
+  if @is_won { @saved.change(it => it.mark_raised(played)) }
 }

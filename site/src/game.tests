@@ -68,3 +68,35 @@ test "undoing after the rain dries the plant" {
   tab.click("Undo")
   expect tab.count(css(".verdict")) == 0 and tab.is_disabled("1 leaf to place")
 }
+
+test "the leaves and a raised plant's pools are still there after a reload" {
+  tab = open_calm("/?plant=4")
+  set_leaves(tab, answer[..2])
+  tab.reload()
+  expect tab.name_of(cell(4)) == "Inner ring 4: height 3, dry mark" and tab.is_disabled("Undo")
+  set_leaves(tab, answer[2..])
+  tab.reload()
+  expect tab.count(css(".verdict")) == 0
+  let_it_rain(tab)
+  tab.reload()
+  expect tab.is_visible("Every pool is just right")
+}
+
+test "two tabs on one plant see each other's moves, and neither can undo the other's" {
+  (first, second) = (open_calm("/?plant=4"), open_calm("/?plant=4"))
+  set_leaf(first, 7, 4)
+  set_leaf(second, 14, 2)
+  wait(1s)
+  expect second.name_of(cell(7)) == "Rim 1: height 4"
+  expect first.name_of(cell(14)) == "Rim 8: height 2" and first.is_disabled("Undo")
+}
+
+test "the game goes on if what's saved can't be read, or nothing can be saved" {
+  tab = open_calm("/?plant=4")
+  tab.store(:local, "progress", "[nonsense")
+  tab.reload()
+  tab.set_storage_full(true)
+  set_leaves(tab, answer)
+  let_it_rain(tab)
+  expect tab.is_visible("Every pool is just right")
+}
