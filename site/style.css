@@ -60,7 +60,7 @@ body { margin: 0; background: var(--bark); }
   border-bottom: 1px solid var(--well);
 }
 
-.masthead h1 { margin-right: auto; font-size: 1.1rem; letter-spacing: 0; }
+.masthead h1 { margin: 0 auto 0 0; font-size: 1.1rem; letter-spacing: 0; }
 
 .panel {
   grid-area: panel;

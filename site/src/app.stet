@@ -14,6 +14,9 @@ task follow_address {
   restart on router.url
 
   plant = game.plant_in_address()
+
+  // The address always names the plant, so that it can be shared and Back can return to it.
+  if router.query("plant") != plant.name() { router.replace("?plant={plant.name()}") }
   if plant == game.plant { return }
   hand.reset()
   hint.close()

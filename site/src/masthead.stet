@@ -1,12 +1,17 @@
 // The page's title, and the buttons that aren't about one plant.
 import icons { Icon }
 import ./help { Help }
+import ./picker { Picker }
 
 pub view Masthead() {
   var shows_help = false
+  var shows_picker = false
 
   <div class="masthead">
     <h1>"Pools for the Tadpoles"</h1>
+    <button class="ghost" on.click={@shows_picker = true}>
+      <Icon name={icons.sprout}/>"Plants"
+    </button>
     <button
       class="ghost icon"
       aria-label="How to play"
@@ -16,5 +21,6 @@ pub view Masthead() {
       <Icon name={icons.circle_question_mark}/>
     </button>
   </div>
+  if @shows_picker { <Picker on.close={@shows_picker = false}/> }
   if @shows_help { <Help on.close={@shows_help = false}/> }
 }

@@ -15,3 +15,14 @@
 }
 
 .won h3 { font-family: var(--font-heading); font-size: 1.3rem; }
+.won h3, .won p, .missed { margin: 0; }
+
+.won button {
+  min-height: 2.7rem;
+  margin-top: 0.4rem;
+  border: 0;
+  background: var(--sunlight);
+  color: var(--night);
+  font-size: 1rem;
+  font-weight: 600;
+}

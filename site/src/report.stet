@@ -1,8 +1,10 @@
 // What the page has to tell the player about the attempt.
+import icons { Icon }
 import ./game
 import ./hand
 import ./hint
 import ./hint_card { HintCard }
+import ./picker
 
 pub view Report() {
   <p class="notice" role="alert">{hand.notice}</p>
@@ -18,6 +20,13 @@ view Success() {
   <div class="verdict won">
     <h3>"Every pool is just right"</h3>
     <p>"{tadpoles.with_noun("tadpole has", "tadpoles have")} a home."</p>
+    if game.plant.next_on_trail() is some(next) {
+      <button on.click={picker.go_to(next)}>"Next plant"<Icon name={icons.arrow_right}/></button>
+    } else {
+      <button on.click={picker.go_to(picker.new_wild_plant(game.rosette))}>
+        "Grow a wild plant"<Icon name={icons.sprout}/>
+      </button>
+    }
   </div>
 }
 

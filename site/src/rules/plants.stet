@@ -1,4 +1,5 @@
 // Every plant that can be played, and the names by which links and saved games know them.
+import time
 import ./nursery
 import ./puzzle { Puzzle, from_picture }
 import ./rosette { Rosette }
@@ -12,6 +13,16 @@ pub type Plant = on_trail(StopNumber) | wild(rosette: Rosette, seed: u32)
 pub const wild_rosettes: List<Rosette> = [:medium, :large]
 
 pub fn whole_trail() -> List<Plant> { List.filled_by(stops.size, at => Plant.on_trail(at + 1)) }
+
+// Its seed is the date, as in 20270301, so everyone gets the same one.
+pub fn of_the_day(date: time.Date) -> Plant {
+  :wild(:large, u32(Int(date.year) * 10_000 + Int(date.month) * 100 + Int(date.day)))
+}
+
+pub fn Plant.next_on_trail(self) -> Plant? {
+  :on_trail(number) = self else return none
+  :on_trail(try StopNumber.of(number + 1))
+}
 
 pub fn Plant.name(self) -> Text {
   match self {
