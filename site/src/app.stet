@@ -2,6 +2,7 @@ import router
 import widgets/tooltips { Tooltips }
 import ./board { Board }
 import ./controls { Controls }
+import ./drag { CarriedLeaf }
 import ./game
 import ./hand
 import ./hint
@@ -36,6 +37,7 @@ view Page() {
       <Controls/>
       <Report/>
     </div>
+    <CarriedLeaf/>
     <Tooltips/>
   </main>
 }

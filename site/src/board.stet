@@ -1,6 +1,7 @@
 // The plant. It's painted on a canvas, and has a clear button over each cell, for the pointer, the
 // keyboard and screen readers.
 import browser
+import ./drag
 import ./game
 import ./hand
 import ./hint
@@ -31,6 +32,7 @@ view CellButton(cell: Cell) {
   <button
     id="cell-{cell}"
     class="plain"
+    class.movable={game.is_movable(cell)}
     aria-label={wording.describe_cell(game.attempt, cell) + water}
     aria-pressed={hand.selected == cell}
     tabindex={if hand.last_cell == cell { 0 } else { -1 }}
@@ -38,7 +40,11 @@ view CellButton(cell: Cell) {
     style.top="{50.0 + percent(top.y)}%"
     style.width="{percent(2.0 * half_width * radius)}%"
     style.height="{percent(2.0 * tilt * radius)}%"
-    on.click={choose(cell)}
+    on.click={if drag.is_plain_click(event) { choose(cell) }}
+    on.pointerdown={drag.start_from_cell(cell, event)}
+    on.pointermove={drag.follow(event)}
+    on.pointerup={drag.finish(event)}
+    on.pointercancel={drag.cancel()}
   ></button>
 }
 

@@ -68,6 +68,10 @@ fn weather_on_arrival() -> Weather {
   if @progress.is_raised(@plant) and is_solved(@attempt) { :settled } else { :dry }
 }
 
+pub fn is_movable(cell: Cell) -> Bool {
+  @attempt.leaves.get(cell) is some(some(_)) and not @attempt.puzzle.is_rooted[cell]
+}
+
 pub fn place(cell: Cell, height: Height) {
   var next = @attempt
   next.place(cell, height)
@@ -77,6 +81,12 @@ pub fn place(cell: Cell, height: Height) {
 pub fn lift(cell: Cell) {
   var next = @attempt
   next.lift(cell)
+  move_on_to(next)
+}
+
+pub fn swap(a: Cell, b: Cell) {
+  var next = @attempt
+  next.swap(a, b)
   move_on_to(next)
 }
 

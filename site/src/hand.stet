@@ -20,9 +20,7 @@ pub var notice = ""
 pub live selected: Cell? = if @choice is :cell(cell) { cell } else { none }
 pub live held: Leaf? = if @choice is :leaf(leaf) { leaf } else { none }
 
-pub live can_take_back = @selected is some(cell)
-  and game.attempt.leaves.get(cell) is some(some(_))
-  and not game.attempt.puzzle.is_rooted[cell]
+pub live can_take_back = @selected is some(cell) and game.is_movable(cell)
 
 pub fn let_go() {
   @choice = :nothing
@@ -57,7 +55,7 @@ pub fn choose_leaf(leaf: Leaf) {
 }
 
 // A move that's refused leaves the choice as it was, so that the player can try again.
-fn put(leaf: Leaf, cell: Cell) {
+pub fn put(leaf: Leaf, cell: Cell) {
   if leaf.ring != ring_of(cell) {
     @notice = wording.refusal(:different_rings)
     return
@@ -93,4 +91,11 @@ pub fn take_back() {
   cell = @selected else return
   @notice = ""
   game.lift(cell) catch reason { @notice = wording.refusal(reason) }
+}
+
+// With nowhere to go, the leaf goes back to the supply.
+pub fn move_leaf(from: Cell, to: Cell?) {
+  (if to is some(cell) { game.swap(from, cell) } else { game.lift(from) }) catch reason {
+    @notice = wording.refusal(reason)
+  }
 }

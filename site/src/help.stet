@@ -20,7 +20,7 @@ pub view Help(on.close) {
       </li>
       <li>
         <b>"Each ring uses exactly its supply."</b>
-        " Choose a cell and a leaf, in either order. Leaves with a dark number are rooted, and stay put."
+        " Choose a cell and a leaf in either order, or drag. Drag one leaf onto another to swap them. A leaf whose number is on a dark disk is rooted, and stays put."
       </li>
     </ul>
     <details>

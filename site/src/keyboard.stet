@@ -1,5 +1,6 @@
 // The keys. One list of commands feeds both the listener and the sheet in the help.
 import widgets/shortcuts { Command }
+import ./drag
 import ./game
 import ./hand
 import ./hint
@@ -36,6 +37,7 @@ fn run(command: Action) {
   match command {
     :take_back => hand.take_back()
     :let_go => {
+      drag.cancel()
       hand.let_go()
       hint.close()
     }

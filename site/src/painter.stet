@@ -1,5 +1,6 @@
 // Keeps the canvas up to date with the game, and eases the picture from one state to the next.
 import browser
+import ./drag
 import ./game
 import ./hand
 import ./hint
@@ -41,7 +42,7 @@ fn current_scene(is_calm: Bool, seconds: F64) -> Scene {
     traced: hint.traced,
     trace: hint.finding,
     selected: hand.selected,
-    open_ring: hand.held?.ring,
+    open_ring: drag.carried?.ring else hand.held?.ring,
     seconds: if is_calm { 0.0 } else { seconds },
   }
 }

@@ -37,12 +37,14 @@ circle.this { stroke: var(--sunlight); stroke-width: 2; }
   border-radius: 0.6rem;
   background: none;
   cursor: grab;
+  touch-action: none;
+  user-select: none;
   transition: translate 0.12s;
 }
 
 .leaf-stack:hover { translate: 0 -2px; }
 .leaf-stack[aria-pressed="true"] { background: var(--sunlight); }
-.spent { cursor: default; }
+.spent { cursor: default; touch-action: auto; }
 .spent > * { opacity: 0.28; }
 
 small {

@@ -1,4 +1,5 @@
 // The leaves that each ring still has to place, in a stack for each height.
+import ./drag
 import ./game
 import ./hand { Leaf }
 import ./rules/rosette { Ring, ring_of }
@@ -41,7 +42,11 @@ view Stack(leaf: Leaf) {
     class.spent={left == 0}
     aria-label="{wording.ring_name(game.rosette, leaf.ring)}, height {leaf.height}: {left} left"
     aria-pressed={hand.held == leaf}
-    on.click={hand.choose_leaf(leaf)}
+    on.click={if drag.is_plain_click(event) { hand.choose_leaf(leaf) }}
+    on.pointerdown={drag.start_from_supply(leaf, event)}
+    on.pointermove={drag.follow(event)}
+    on.pointerup={drag.finish(event)}
+    on.pointercancel={drag.cancel()}
   >
     <span class="leaf height-{leaf.height}">"{leaf.height}"</span>
     <small>"×{left}"</small>

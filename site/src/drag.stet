@@ -1,0 +1,106 @@
+// Dragging a leaf. One from the supply is placed, and one on the plant changes places with whatever
+// it's dropped on, or goes back to the supply if it's dropped off the plant.
+import page
+import ./game
+import ./hand { Leaf }
+import ./rules/rosette { Cell, ring_of }
+
+// A press that strays less than this many pixels is still a click.
+const slack = 8.0
+
+data Press { pointer: Int, leaf: Leaf, from: Cell?, x: F64, y: F64 }
+
+var press: Press? = none
+
+// Where the pointer is, once the press has become a drag.
+var position: (F64, F64)? = none
+
+// The browser follows a drag with a click on the button where it began.
+var ended_in_drop = false
+
+pub live carried: Leaf? = if @position is none { none } else { @press?.leaf }
+
+pub fn start_from_supply(leaf: Leaf, event: PointerEvent) {
+  start(if game.attempt.spare(leaf.ring, leaf.height) > 0 { leaf } else { none }, none, event)
+}
+
+pub fn start_from_cell(cell: Cell, event: PointerEvent) {
+  height = if game.is_movable(cell) { game.attempt.leaves[cell] } else { none }
+  start(height.map(found => Leaf { ring: ring_of(cell), height: found }), cell, event)
+}
+
+fn start(leaf: Leaf?, from: Cell?, event: PointerEvent) {
+  if @position is not none and @press?.pointer != event.id { return }
+  cancel()
+  @ended_in_drop = false
+  if leaf is some(found) and event.button == 0 {
+    @press = Press { pointer: event.id, leaf: found, from, x: event.client_x, y: event.client_y }
+  }
+}
+
+pub fn follow(event: PointerEvent) {
+  held = @press else return
+  if held.pointer != event.id { return }
+  if @position is none and (event.client_x - held.x).hypot(event.client_y - held.y) < slack {
+    return
+  }
+
+  if @position is none { hand.let_go() }
+  @position = (event.client_x, event.client_y)
+}
+
+pub fn finish(event: PointerEvent) {
+  held = @press else return
+  if held.pointer != event.id { return }
+  was_dragged = @position is not none
+  cancel()
+  if not was_dragged { return }
+  target = cell_near(event.client_x, event.client_y)
+  if held.from is some(cell) {
+    hand.move_leaf(cell, target)
+  } else if target is some(cell) {
+    hand.put(held.leaf, cell)
+  }
+}
+
+pub fn cancel() {
+  if @position is not none { @ended_in_drop = true }
+  @press = none
+  @position = none
+}
+
+// A click from the keyboard has no count, and never follows a drag.
+pub fn is_plain_click(event: PointerEvent) -> Bool { event.click_count == 0 or not @ended_in_drop }
+
+// Goes by the nearest cell, so that a drop on the wall between two leaves isn't a miss.
+fn cell_near(x: F64, y: F64) -> Cell? {
+  var nearest: Cell? = none, least = 0.8
+  for cell in game.rosette.cells() {
+    box = page.rect("#cell-{cell}") else continue
+    distance = (box.x + box.width / 2.0 - x).hypot(box.y + box.height / 2.0 - y) / box.width
+    if distance < least { (nearest, least) = (cell, distance) }
+  }
+
+  nearest
+}
+
+// If the keyboard or another tab changes the plant, the leaf in hand may no longer be there.
+task drop_stale_leaf {
+  restart on game.attempt
+
+  cancel()
+}
+
+pub view CarriedLeaf() {
+  leaf = @carried else return
+  (x, y) = @position else return
+
+  <span
+    class="leaf carried height-{leaf.height}"
+    aria-hidden="true"
+    style.left="{x}px"
+    style.top="{y}px"
+  >
+    "{leaf.height}"
+  </span>
+}

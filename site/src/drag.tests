@@ -1,0 +1,46 @@
+import test_tabs { css }
+import ./playing { cell, notice, open_calm, set_leaves, stack, supply }
+
+with test_tabs
+
+test "leaves are dragged from the supply, onto each other, and off the plant" {
+  tab = open_calm("/?plant=4")
+  tab.drag(stack("Rim", 4), cell(7))
+  tab.drag(stack("Rim", 2), cell(8))
+  tab.drag(cell(7), cell(8))
+  expect [7, 8].map(number => tab.name_of(cell(number))) == ["Rim 1: height 2", "Rim 2: height 4"]
+  expect tab.count(css("[aria-pressed=true], .carried")) == 0
+  tab.drag(cell(8), css("h2"))
+  expect supply(tab)[..2] == ["2×0", "4×2"]
+}
+
+test "a drop on another ring or on a rooted leaf changes nothing" {
+  tab = open_calm("/?plant=4")
+  set_leaves(tab, [(7, 4)])
+  tab.drag(cell(7), cell(1))
+  expect notice(tab) == "A leaf can only go in its own ring."
+  tab.drag(cell(7), cell(9))
+  expect notice(tab) == "That leaf is rooted, so it stays where it is."
+  expect tab.name_of(cell(7)) == "Rim 1: height 4"
+}
+
+test "a drag that's interrupted leaves the leaf where it was" {
+  tab = open_calm("/?plant=4")
+  set_leaves(tab, [(7, 4)])
+  tab.finger_down(cell(7), 60.0, 60.0)
+  tab.finger_move(cell(14), 60.0, 60.0)
+  expect tab.texts(css(".carried")) == ["4"]
+  tab.cancel_touch()
+  expect tab.count(css(".carried")) == 0 and tab.name_of(cell(7)) == "Rim 1: height 4"
+
+  tab.hover(cell(7))
+  tab.pointer_down()
+  tab.point_at(cell(14), 60.0, 60.0)
+  tab.press("escape")
+  tab.pointer_up()
+  expect tab.name_of(cell(7)) == "Rim 1: height 4"
+
+  // The next click still counts.
+  tab.click(cell(7))
+  expect tab.is_enabled("Take back")
+}
