@@ -4,6 +4,7 @@ import storage
 import extra/undo
 import ./rules/attempt { Attempt }
 import ./rules/findings { findings, is_solved }
+import ./rules/overflow
 import ./rules/plants { Plant }
 import ./rules/progress { Progress }
 import ./rules/rosette { Cell }
@@ -34,6 +35,12 @@ pub live depths = if @weather == :dry {
   List.filled(@rosette.cell_count, 0)
 } else {
   water.depths(@rosette, @attempt.leaves)
+}
+
+pub live overflows: List<List<Cell>> = if @weather == :dry {
+  []
+} else {
+  overflow.overflows(@rosette, @attempt.leaves)
 }
 
 // The player isn't told how a clue has turned out until the rain is over.

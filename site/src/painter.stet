@@ -38,6 +38,8 @@ fn current_scene(is_calm: Bool, seconds: F64) -> Scene {
     depths: game.depths,
     fullness: if game.weather == :dry { 0.0 } else { 1.0 },
     shower: if game.weather == :raining and not is_calm { 1.0 } else { 0.0 },
+    overflows: game.overflows,
+    joy: if game.is_won and hint.traced is none { 1.0 } else { 0.0 },
     outcomes: game.outcomes,
     traced: hint.traced,
     trace: hint.finding,

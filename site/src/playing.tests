@@ -6,6 +6,7 @@
 //        15   4   3  11        5!  dry 5!  4!
 //          14  13  12            .   6!  5!
 import test_tabs { BrowserTab, TestColor, css, open_blank_tab, wait }
+import ./rules/plants { Plant }
 
 // With motion reduced, the canvas is painted only when it changes, which keeps a test quick.
 pub fn open_calm(address: Str) -> BrowserTab {
@@ -63,4 +64,14 @@ pub fn cells_painted_wet(tab: BrowserTab) -> List<Int> {
     color = color_in(tab, number, -0.3, 0.05)
     color.b > 150 and color.b > color.r + 80
   })
+}
+
+// Fills a plant in from its answer, by the keyboard.
+pub fn solve(tab: BrowserTab, plant: Plant) {
+  puzzle = plant.puzzle()
+  for number in puzzle.rosette.cells() {
+    if puzzle.is_rooted[number] { continue }
+    tab.click(cell(number))
+    tab.press("{puzzle.answer[number]}")
+  }
 }

@@ -1,14 +1,16 @@
 // Paints a scene, from the back of the picture to the front.
 import browser
 import ./foliage
+import ./frog
 import ./labels { Label }
-import ./layout { board_size, cell_radius }
+import ./layout { board_size, cell_radius, perch }
 import ./leaves
 import ./pools
 import ./scene { Scene }
 import ./shapes { Pen, outline_hexagon, stroke_with }
 import ./shower
 import ./streams
+import ./tadpoles
 import ../rules/rosette { Cell, ring_of }
 
 // The board is the largest square that fits in the middle of the canvas, as it is in board.css.
@@ -27,10 +29,19 @@ pub fn paint(pen: Pen, width: F64, height: F64, scene: Scene) {
     paint_highlight(pen, scene, cell)
   }
 
-  if scene.trace is some(finding) { streams.paint_trace(pen, scene, finding) }
+  frog.paint(pen, perch(rosette), scene.joy, scene.seconds)
+  if scene.trace is some(finding) {
+    streams.paint_trace(pen, scene, finding)
+  } else if scene.fullness == 1.0 {
+    for route in scene.overflows { streams.paint_overflow(pen, scene, route) }
+  }
 
   // Labels go over the whole plant, so that a tall leaf never hides the one behind it.
+  pen.global_alpha = 1.0 - scene.joy
   for cell in rosette.cells() { paint_label(pen, scene, cell) }
+  pen.global_alpha = scene.joy
+  if scene.joy > 0.0 { paint_swimmers(pen, scene) }
+  pen.global_alpha = 1.0
   shower.paint(pen, width / scale, height / scale, scene.shower, scene.seconds)
 }
 
@@ -71,6 +82,24 @@ fn paint_highlight(pen: Pen, scene: Scene, cell: Cell) {
   } else if scene.open_ring == ring_of(cell) and not puzzle.is_rooted[cell] {
     outline_hexagon(pen, surface, radius * 0.9)
     stroke_with(pen, "rgb(255 243 176 / 0.8)", 4.0)
+  }
+}
+
+// Each tadpole swims between its own cell and a wet one next to it, if there is one.
+fn paint_swimmers(pen: Pen, scene: Scene) {
+  puzzle = scene.attempt.puzzle
+  for cell in puzzle.clue_cells() {
+    if puzzle.clues[cell] == 0 { continue }
+    pool = puzzle.rosette.neighbors(cell).filter(other => scene.depths[other] > 0)
+    away = pool.get(cell % max(pool.size, 1)) else cell
+    seconds = scene.seconds + F64(cell) * 1.7
+    tadpoles.paint_swimming(
+      pen,
+      scene.surface(cell),
+      scene.surface(away),
+      cell_radius(puzzle.rosette),
+      seconds,
+    )
   }
 }
 

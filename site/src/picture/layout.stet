@@ -41,3 +41,10 @@ pub fn bearing(cell: Cell) -> F64 {
   spot = spot_of(cell)
   (F64(spot.row) * 1.5).atan2(F64(spot.column) * half_width)
 }
+
+// Where the frog sits, which is clear of the rim and inside the board.
+pub table perch(rosette: Rosette) -> Point {
+  :small  => Point { x: 330.0, y: 250.0 }
+  :medium => Point { x: 385.0, y: 320.0 }
+  :large  => Point { x: 405.0, y: 375.0 }
+}

@@ -13,10 +13,14 @@ pub data Scene {
   // How deep the water in each cell will be once the pools are full, and how full they are so far.
   depths: List<Int>,
   fullness: F64,
+  // The routes by which full pools overflow.
+  overflows: List<List<Cell>>,
   // How hard it's raining, from 0 to 1.
   shower: F64,
   // How each clue has turned out, once the rain is over.
   outcomes: List<Outcome?>,
+  // This rises to 1 when the plant is raised. The labels fade, and the tadpoles swim free.
+  joy: F64,
   // The cell that a hint is about, and its escape if it has one.
   traced: Cell?,
   trace: Finding?,
@@ -46,5 +50,6 @@ pub fn Scene.ease_from(edit self, before: Scene, seconds: F64) {
   }
 
   @shower += (before.shower - @shower) * (-4.0 * seconds).exp()
+  @joy = min(@joy, before.joy + seconds * 1.5)
   @fullness = min(@fullness, before.fullness + seconds / seconds_to_fill)
 }

@@ -25,3 +25,20 @@ pub fn paint(pen: Pen, at: Point, heading: F64, size: F64, beat: F64) {
 
   pen.restore()
 }
+
+// Swims round and round an oval that reaches from one point to another, which may be the same.
+pub fn paint_swimming(pen: Pen, home: Point, away: Point, radius: F64, seconds: F64) {
+  at = lap(home, away, radius, seconds)
+  ahead = lap(home, away, radius, seconds + 0.05)
+  paint(pen, at, (ahead.y - at.y).atan2(ahead.x - at.x), radius * 0.15, seconds * 11.0)
+}
+
+fn lap(home: Point, away: Point, radius: F64, seconds: F64) -> Point {
+  (along, across) = ((seconds * 0.7).cos(), (seconds * 0.7).sin())
+  heading = (away.y - home.y).atan2(away.x - home.x)
+  middle = home.toward(away, 0.5 + 0.42 * along)
+  Point {
+    x: middle.x + (along * heading.cos() - across * heading.sin()) * radius * 0.3,
+    y: middle.y + (along * heading.sin() + across * heading.cos()) * radius * 0.25,
+  }
+}
