@@ -28,7 +28,13 @@ pub fn paint_overflow(pen: Pen, scene: Scene, route: [Cell]) {
   outline_curve(pen, points)
   stroke_with(pen, "rgb(63 200 228 / 0.3)", width * 1.7)
   stroke_with(pen, "rgb(63 200 228 / 0.8)", width)
-  stroke_running(pen, [16.0, 38.0, 5.0, 27.0], "rgb(255 255 255 / 0.4)", width * 0.35, scene.seconds)
+  stroke_running(
+    pen,
+    [16.0, 38.0, 5.0, 27.0],
+    "rgb(255 255 255 / 0.4)",
+    width * 0.35,
+    scene.seconds,
+  )
 
   lip = points[points.size - 1]
   for drop in 0..3 {

@@ -8,13 +8,15 @@ import ./water
 
 const changes_per_ring = 40
 const seedlings = 3
+const fewest_tadpoles = 3
 
 // Of a few seedlings, this keeps the one that leaves the player most to decide.
 pub fn grow(rosette: Rosette, seed: Int) -> Puzzle {
   var rng = random.new(seed)
   var puzzles = List<Puzzle>()
-  for _ in 0..seedlings {
+  while puzzles.size < seedlings {
     var puzzle = Puzzle(rosette, shape_plant(rosette, edit rng))
+    if puzzle.tadpole_count() < fewest_tadpoles { continue }
     choose_rooted_leaves(edit puzzle, edit rng)
     thin_out_clues(edit puzzle, edit rng)
     puzzles.push(puzzle)

@@ -15,3 +15,8 @@ test "an upper pool overflows through a lower one" {
 }
 
 expect overflows(:small, all_grown([3, 3, 3, 3, 3, 3, 3])).is_empty()
+
+test "an overflow doesn't climb out of a lower pool over a taller leaf" {
+  // The heart is at 4, and spills into a pool at 3 that leaves by a leaf of 3.
+  expect overflows_of(:on_trail(15))[0] == [1, 0, 3, 11, 25]
+}

@@ -77,31 +77,32 @@ fn over_the_edge(rosette: Rosette, leaves: [Height?], cell: Cell) -> Escape? {
   Escape { route: [cell], barrier: try leaves[cell] }
 }
 
-// Finds a cell that would do better to follow one of its neighbors out.
+// Finds a cell that would do better to follow one of its neighbors out. It takes the lowest such
+// way first, so a route that crosses a lower pool goes on by that pool's own way out.
 fn find_better_way(leaves: [Height?], escapes: [Escape?]) -> (Cell, Escape)? {
   require escapes.size == leaves.size <= Rosette.large.cell_count
   claim if result is none { is_settled(leaves, escapes) }
-  claim if result is some((cell, escape)) {
-    cell < leaves.size
-      and is_better(escape.barrier, escape.route.size, escapes[cell])
-      and any next in 0..leaves.size {
-        escapes[next] is some(onward) and joins(leaves, cell, next, onward, escape)
-      }
-  }
+  claim if result is some((cell, escape)) { improves(leaves, escapes, cell, escape) }
 
-  for next in reverse 0..leaves.size {
+  var best: Escape? = none, best_cell: Cell = 0
+  for next in 0..leaves.size {
+    invariant best is not none
+      or every done in 0..next { offers_nothing(leaves, escapes, done, leaves.size) }
+
     onward = escapes[next] else continue
     for cell in 0..leaves.size {
+      invariant best is not none or offers_nothing(leaves, escapes, next, cell)
+
       height = leaves[cell] else continue
       if not touches(cell, next) { continue }
-      barrier = max(height, onward.barrier)
-      if is_better(barrier, onward.route.size + 1, escapes[cell]) {
-        return (cell, Escape { route: [cell] + onward.route, barrier })
+      (barrier, length) = (max(height, onward.barrier), onward.route.size + 1)
+      if is_better(barrier, length, escapes[cell]) and is_better(barrier, length, best) {
+        (best_cell, best) = (cell, Escape { route: [cell] + onward.route, barrier })
       }
     }
   }
 
-  none
+  (best_cell, try best)
 }
 
 // Of two escapes with the same barrier, the shorter is better, since it's easier to follow by eye.
@@ -112,6 +113,14 @@ fn is_better(barrier: Height, length: Int, best: Escape?) -> Bool {
 
 spec fn gets_out_at(found: Escape?, level: Int) -> Bool {
   found is some(escape) and escape.barrier <= level
+}
+
+spec fn improves(leaves: [Height?], escapes: [Escape?], cell: Cell, escape: Escape) -> Bool {
+  cell < leaves.size
+    and is_better(escape.barrier, escape.route.size, escapes[cell])
+    and any next in 0..leaves.size {
+      escapes[next] is some(onward) and joins(leaves, cell, next, onward, escape)
+    }
 }
 
 spec fn joins(leaves: [Height?], cell: Cell, next: Cell, onward: Escape, joined: Escape) -> Bool {
@@ -129,14 +138,17 @@ spec fn drains_the_rim(rosette: Rosette, leaves: [Height?], escapes: [Escape?]) 
   }
 }
 
-spec fn is_settled(leaves: [Height?], escapes: [Escape?]) -> Bool {
-  every next in 0..leaves.size {
-    every cell in 0..leaves.size {
-      if touches(cell, next) and leaves[cell] is some(height) and escapes[next] is some(onward) {
-        gets_out_at(escapes[cell], max(height, onward.barrier))
-      }
+// No cell before `end` would do better to follow `next` out.
+spec fn offers_nothing(leaves: [Height?], escapes: [Escape?], next: Int, end: Int) -> Bool {
+  every cell in 0..end {
+    if touches(cell, next) and leaves[cell] is some(height) and escapes[next] is some(onward) {
+      gets_out_at(escapes[cell], max(height, onward.barrier))
     }
   }
+}
+
+spec fn is_settled(leaves: [Height?], escapes: [Escape?]) -> Bool {
+  every next in 0..leaves.size { offers_nothing(leaves, escapes, next, leaves.size) }
 }
 
 // Once no cell can do better by its neighbors, each does as well as any route, from the rim back.

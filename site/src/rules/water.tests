@@ -50,3 +50,11 @@ test "a route never visits a cell twice" (leaves: [Height?; 37]) {
     if found is some(escape) { expect Set.of(escape.route).size == escape.route.size }
   }
 }
+
+test "a route that crosses a lower pool leaves by that pool's own way out" (leaves: [Height?; 37]) {
+  escapes = lowest_escapes(:large, leaves)
+  for escape in escapes.filter_map(found => found) {
+    levels = escape.route.filter_map(cell => escapes[cell]?.barrier)
+    expect levels == levels.sorted().reversed()
+  }
+}
