@@ -12,6 +12,13 @@ pub view Controls() {
       <Icon name={icons.eraser}/>"Take back"
     </button>
     <button
+      class="ghost"
+      data-tip="She places one leaf, or takes back a wrong one"
+      on.click={hand.ask_the_frog()}
+    >
+      <Icon name={icons.lightbulb}/>"Ask the frog"
+    </button>
+    <button
       class="ghost icon end"
       aria-label="Undo"
       data-tip="Undo"

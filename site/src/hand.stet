@@ -1,6 +1,7 @@
 // What the player has chosen so far. A move takes a cell and a leaf from the supply, in either
 // order.
 import ./game
+import ./rules/advice
 import ./rules/rosette { Cell, Ring, ring_of }
 import ./rules/routes { Height }
 import ./wording
@@ -14,7 +15,7 @@ var choice = Choice.nothing
 // Where the keyboard goes back to. Every rosette has a heart, so it starts there.
 pub var last_cell: Cell = 0
 
-// Why the last move couldn't be made. It's empty if it could.
+// Why the last move couldn't be made, or what the frog did. It's usually empty.
 pub var notice = ""
 
 pub live selected: Cell? = if @choice is :cell(cell) { cell } else { none }
@@ -98,4 +99,22 @@ pub fn move_leaf(from: Cell, to: Cell?) {
   (if to is some(cell) { game.swap(from, cell) } else { game.lift(from) }) catch reason {
     @notice = wording.refusal(reason)
   }
+}
+
+// The frog makes one move, and the cell is selected to show where.
+pub fn ask_the_frog() {
+  given = advice.advise(game.attempt, @selected)
+  match given {
+    some(:take_back(cell)) => {
+      select(cell)
+      take_back()
+    }
+    some(:place(cell, height)) => {
+      select(cell)
+      type_height(height)
+    }
+    none => let_go()
+  }
+
+  @notice = wording.advice(game.rosette, given)
 }

@@ -48,3 +48,14 @@ test "choosing the held leaf again puts it down" {
   tab.click(cell(7))
   expect tab.name_of(cell(7)) == "Rim 1: bare"
 }
+
+test "the frog takes back a wrong leaf, and then places the right one" {
+  tab = open_calm("/?plant=4")
+  set_leaf(tab, 8, 2)
+  tab.click("Ask the frog")
+  expect notice(tab) == "The frog takes back the leaf at Rim 2. It doesn't belong there."
+  expect tab.name_of(cell(8)) == "Rim 2: bare"
+  tab.click("Ask the frog")
+  expect notice(tab) == "The frog puts a 4 at Rim 2."
+  expect tab.name_of(cell(8)) == "Rim 2: height 4"
+}

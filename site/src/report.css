@@ -1,4 +1,4 @@
-.notice { color: var(--trouble); }
+.notice { margin: 0; color: var(--sunlight); }
 
 /* These stay in the page while they're empty, so that a screen reader hears them change. */
 .notice:empty, .report:empty { position: absolute; }

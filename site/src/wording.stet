@@ -1,4 +1,5 @@
 // The words that the page uses for cells, hints, and moves that can't be made.
+import ./rules/advice { Advice }
 import ./rules/attempt { Attempt, Refusal }
 import ./rules/findings { Finding }
 import ./rules/rosette { Cell, Ring, Rosette, ring_of }
@@ -91,4 +92,13 @@ fn dry_mark_hint(finding: Finding, is_complete: Bool) -> (Text, Text) {
 // While some cells are bare, one of them could still open a lower way out.
 fn lowest_escape(finding: Finding, is_complete: Bool) -> Text {
   "its lowest escape {if is_complete { "is" } else { "so far is" }} at {finding.escape.barrier}"
+}
+
+pub fn advice(rosette: Rosette, given: Advice?) -> Text {
+  match given {
+    some(:take_back(cell)) =>
+      "The frog takes back the leaf at {cell_name(rosette, cell)}. It doesn't belong there."
+    some(:place(cell, height)) => "The frog puts a {height} at {cell_name(rosette, cell)}."
+    none => "The frog wouldn't change a thing."
+  }
 }
