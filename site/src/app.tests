@@ -3,8 +3,8 @@ import test_tabs { css, open_tab, wait }
 test "the plant is painted" with test_tabs {
   tab = open_tab("/")
   wait(100ms)
-  box = tab.bounding_box(css("canvas"))
-  expect tab.color_at(css("canvas"), box.width / 2.0, box.height / 2.0).a == 255
+  box = tab.bounding_box(css("#scene"))
+  expect tab.color_at(css("#scene"), box.width / 2.0, box.height / 2.0).a == 255
 }
 
 test "the address chooses the plant" with test_tabs {

@@ -12,7 +12,9 @@ import ./wording
 
 pub view Board() {
   <div class="stage">
+    <canvas role="presentation" on.mount={await painter.keep_backdrop(element)}></canvas>
     <canvas
+      id="scene"
       role="presentation"
       on.mount={await painter.animate(element)}
       on.click={hand.let_go()}

@@ -6,6 +6,7 @@ import ./hand
 import ./hint
 import ./picture/frame
 import ./picture/scene { Scene }
+import ./rules/rosette { Rosette }
 
 pub fn animate(canvas: HTMLCanvasElement) {
   pen = canvas.get_context("2d") else return
@@ -22,11 +23,19 @@ pub fn animate(canvas: HTMLCanvasElement) {
     last_frame = now
 
     was_wiped = fit_to_screen(canvas)
-    if was_wiped or painted != next {
-      frame.paint(pen, F64(canvas.width), F64(canvas.height), next)
-    }
+    if was_wiped or painted != next { frame.paint(pen, next) }
 
     painted = next
+  }
+}
+
+pub fn keep_backdrop(canvas: HTMLCanvasElement) {
+  pen = canvas.get_context("2d") else return
+  var painted: Rosette? = none
+  loop {
+    _ = await Window.next_frame()
+    if fit_to_screen(canvas) or painted != game.rosette { frame.paint_backdrop(pen, game.rosette) }
+    painted = game.rosette
   }
 }
 

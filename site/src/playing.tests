@@ -52,10 +52,10 @@ pub fn wait_for_paint() { wait(250ms) }
 
 // The canvas's color near a cell's middle. The offsets are shares of the cell's width and height.
 pub fn color_in(tab: BrowserTab, number: Int, across: F64, down: F64) -> TestColor {
-  (box, canvas) = (tab.bounding_box(cell(number)), tab.bounding_box(css("canvas")))
+  (box, canvas) = (tab.bounding_box(cell(number)), tab.bounding_box(css("#scene")))
   x = box.x - canvas.x + box.width * (0.5 + across)
   y = box.y - canvas.y + box.height * (0.5 + down)
-  tab.color_at(css("canvas"), x, y)
+  tab.color_at(css("#scene"), x, y)
 }
 
 pub fn cells_painted_wet(tab: BrowserTab) -> List<Int> {

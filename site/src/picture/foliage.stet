@@ -3,7 +3,7 @@ import browser
 import math { tau }
 import ./colors { Color, rgb }
 import ./layout { cell_radius, tilt }
-import ./shapes { Pen, fill_oval, scatter, stroke_with }
+import ./shapes { Pen, scatter, stroke_with }
 import ../rules/rosette { Rosette }
 
 // A circle of blades. Its reach is how far they stick out past the rim.
@@ -17,18 +17,17 @@ const whorls = [
   Whorl { reach: 150.0, width: 70.0, turn: 0.2, shade: 0.08 },
 ]
 
-pub fn paint(pen: Pen, rosette: Rosette, seconds: F64) {
+pub fn paint(pen: Pen, rosette: Rosette) {
   rim = cell_radius(rosette) * (F64(rosette.rim) * 1.62 + 0.9)
   pen.save()
   pen.translate(0, 26)
   pen.scale(1, tilt)
   for layer, whorl in whorls {
     for index in 0..blades_in_whorl {
-      sway = 0.008 * (seconds * 0.7 + scatter(index, layer) * tau).sin()
       length = rim + whorl.reach * (0.8 + 0.35 * scatter(index, layer + 3))
       bend = (scatter(index, layer + 6) - 0.5) * 90.0
       pen.save()
-      pen.rotate((F64(index) + whorl.turn) * tau / F64(blades_in_whorl) + sway)
+      pen.rotate((F64(index) + whorl.turn) * tau / F64(blades_in_whorl))
       paint_blade(pen, length, whorl.width * (0.55 + rim / 800.0), bend, whorl.shade)
       pen.restore()
     }

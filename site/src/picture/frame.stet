@@ -11,19 +11,30 @@ import ./shapes { Pen, outline_hexagon, stroke_with }
 import ./shower
 import ./streams
 import ./tadpoles
-import ../rules/rosette { Cell, ring_of }
+import ../rules/rosette { Cell, Rosette, ring_of }
 
-// The board is the largest square that fits in the middle of the canvas, as it is in board.css.
-pub fn paint(pen: Pen, width: F64, height: F64, scene: Scene) {
+// The foliage is slow to paint and never moves, so it has a canvas of its own, behind the scene's.
+pub fn paint_backdrop(pen: Pen, rosette: Rosette) {
+  _ = start_over(pen)
+  foliage.paint(pen, rosette)
+}
+
+// Wipes the canvas, and returns its size in the board's units. The board is the largest square that
+// fits in its middle, as it is in board.css.
+fn start_over(pen: Pen) -> (F64, F64) {
+  (width, height) = (F64(pen.canvas.width), F64(pen.canvas.height))
   scale = min(width, height) / board_size
-  pen.reset()
-  pen.translate(width / 2.0, height / 2.0)
-  pen.scale(scale, scale)
+  pen.set_transform(1, 0, 0, 1, 0, 0)
+  pen.clear_rect(0, 0, width, height)
+  pen.set_transform(scale, 0, 0, scale, width / 2.0, height / 2.0)
   pen.line_cap = :round
   pen.line_join = :round
+  (width / scale, height / scale)
+}
 
+pub fn paint(pen: Pen, scene: Scene) {
+  (width, height) = start_over(pen)
   rosette = scene.attempt.puzzle.rosette
-  foliage.paint(pen, rosette, scene.seconds)
   for cell in rosette.reading_order() {
     paint_cell(pen, scene, cell)
     paint_highlight(pen, scene, cell)
@@ -42,7 +53,7 @@ pub fn paint(pen: Pen, width: F64, height: F64, scene: Scene) {
   pen.global_alpha = scene.joy
   if scene.joy > 0.0 { paint_swimmers(pen, scene) }
   pen.global_alpha = 1.0
-  shower.paint(pen, width / scale, height / scale, scene.shower, scene.seconds)
+  shower.paint(pen, width, height, scene.shower, scene.seconds)
 }
 
 fn paint_cell(pen: Pen, scene: Scene, cell: Cell) {
