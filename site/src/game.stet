@@ -10,6 +10,7 @@ import ./rules/progress { Progress }
 import ./rules/rosette { Cell }
 import ./rules/routes { Height }
 import ./rules/water
+import ./sound
 
 const shower_length = 2.5s
 
@@ -82,6 +83,7 @@ pub fn is_movable(cell: Cell) -> Bool {
 pub fn place(cell: Cell, height: Height) {
   var next = @attempt
   next.place(cell, height)
+  sound.leaf(height)
   move_on_to(next)
 }
 
@@ -132,6 +134,17 @@ pub action rain() {
   @weather = :raining
   await sleep(shower_length)
   @weather = :settled
+  if not @is_won { return }
   played = @plant
-  if @is_won { @saved.change(it => it.mark_raised(played)) }
+  @saved.change(it => it.mark_raised(played))
+  sound.frog_song()
+}
+
+task patter {
+  run while @weather == :raining
+
+  loop {
+    sound.raindrop()
+    await sleep(Duration.from_ms(30 + Random.below(90)))
+  }
 }
