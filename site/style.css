@@ -12,6 +12,7 @@
   --water: #6fd6f5;
   --trouble: #ffab8a;
   --radius: 0.7rem;
+  --font-size: 0.9375rem;
   --font-heading: "Iowan Old Style", "Palatino Linotype", Palatino, Georgia, serif;
 }
 
@@ -93,8 +94,15 @@ body { margin: 0; background: var(--bark); }
   }
 
   .panel { gap: 0.55rem; padding: 0.6rem 0.7rem 1.5rem; overflow: visible; }
-  .intro { order: 1; }
+  .masthead { min-height: 2.9rem; padding: 0 0.2rem 0 0.7rem; }
+  .masthead h1 { font-size: 1rem; line-height: 1; }
+  .intro { order: 1; margin-top: 0.4rem; }
   .intro h2 { font-size: 1.35rem; }
+}
+
+@media (max-height: 32rem) {
+  .panel { padding-top: 0.5rem; }
+  .intro { order: 1; }
 }
 
 dialog { background: var(--bark); color: var(--cream); }

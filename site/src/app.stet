@@ -7,6 +7,7 @@ import ./game
 import ./hand
 import ./hint
 import ./keyboard
+import ./legend { Legend }
 import ./masthead { Masthead }
 import ./report { Report }
 import ./supply { Supply }
@@ -33,9 +34,10 @@ view Page() {
         <hgroup><p>{game.plant.caption()}</p><h2>{game.plant.title()}</h2></hgroup>
         <p class="lesson">{game.plant.lesson()}</p>
       </div>
-      <Supply/>
+      if game.weather == :dry { <Supply/> }
       <Controls/>
       <Report/>
+      <Legend/>
     </div>
     <CarriedLeaf/>
     <Tooltips/>

@@ -1,14 +1,54 @@
 import test_tabs { css, open_tab, wait }
+import ./playing { cell, color_in, open_calm, stack, wait_for_paint }
 
-test "the plant is painted" with test_tabs {
+with test_tabs
+
+test "the address chooses the plant" {
+  expect open_calm("/?plant=4").texts(css("h2")) == ["The spillway"]
+  expect open_calm("/?plant=large-7").texts(css("h2")) == ["A large wild plant"]
+  expect open_calm("/?plant=nonsense").texts(css("h2")) == ["First cup"]
+}
+
+test "the plant is painted" {
   tab = open_tab("/")
   wait(100ms)
   box = tab.bounding_box(css("#scene"))
   expect tab.color_at(css("#scene"), box.width / 2.0, box.height / 2.0).a == 255
 }
 
-test "the address chooses the plant" with test_tabs {
-  expect open_tab("/?plant=4").texts(css("h2")) == ["The spillway"]
-  expect open_tab("/?plant=large-7").texts(css("h2")) == ["A large wild plant"]
-  expect open_tab("/?plant=nonsense").texts(css("h2")) == ["First cup"]
+test "each leaf is painted in its height's color, under its own button" {
+  tab = open_calm("/?plant=1")
+  wait_for_paint()
+  (six, bare, one) =
+    (color_in(tab, 6, 0.0, -0.3), color_in(tab, 1, 0.0, -0.3), color_in(tab, 0, 0.3, 0.1))
+  expect six.g > six.r + 30 and one.r > one.g + 30 and bare.r < 60
+
+  tab.drag(stack("Rim", 3), cell(1))
+  wait_for_paint()
+  three = color_in(tab, 1, 0.0, -0.3)
+  expect three.r > 190 and three.g < 170
+}
+
+test "the page says what to do next" {
+  tab = open_calm("/?plant=1")
+  expect tab.is_visible("Choose a leaf and a bare cell, or drag it there.")
+  tab.click(stack("Rim", 3))
+  expect tab.is_visible("Now choose a cell for this 3.")
+  tab.press("escape")
+  tab.click(cell(1))
+  expect tab.is_visible("Now choose a leaf from its ring.")
+}
+
+test "a large plant and its buttons fit on a phone" {
+  tab = open_calm("/?plant=14")
+  tab.resize(360, 780)
+  expect not tab.overflows_horizontally(css("html"))
+  expect tab.bounding_boxes(css("#board button")).all(box => box.x >= 0.0 and box.width >= 44.0)
+  rain = tab.bounding_box(css("#rain"))
+  expect rain.y + rain.height <= 780.0
+}
+
+test "random steps break nothing" {
+  set_time_limit(120s)
+  open_calm(each("/?plant=1", "/?plant=4")).run_random_steps(60)
 }

@@ -6,4 +6,3 @@ text { fill: var(--cream); }
 .stem { fill: var(--leaf); stroke: var(--bark); }
 .figure { fill: var(--figure, #10201a); text-anchor: middle; }
 .spill { fill: none; stroke: var(--water); stroke-width: 2.5; stroke-linecap: round; }
-.tadpole { fill: #1a2230; }

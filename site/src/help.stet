@@ -1,6 +1,7 @@
 import widgets/dialog { Dialog }
 import widgets/shortcuts
 import ./keyboard
+import ./legend { Tadpole }
 
 pub view Help(on.close) {
   <Dialog class="dark" aria-label="How to play" on.close={on.close()}>
@@ -39,7 +40,7 @@ view Cup() {
     aria-label="Between leaves of 5 and 3, water stands 2 deep on a leaf of 1"
   >
     <rect x="100" y="41" width="60" height="36" fill="#3fb4e0"/>
-    <path class="tadpole" d="M 132 59 q -8 -6 -13 -1 t -11 0 q 7 7 12 3 t 12 2 a 7 5.5 0 1 0 0 -4"/>
+    <Tadpole/>
     for at, height in [5, 1, 3] key at {
       <g class="height-{height}">
         <rect

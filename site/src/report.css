@@ -6,6 +6,8 @@
 .report { display: grid; gap: 0.6rem; }
 .missed { color: var(--trouble); font-weight: 600; }
 
+.advice { margin: -0.5rem 0 0; color: var(--faint); }
+
 .won {
   display: grid;
   gap: 0.3rem;

@@ -35,4 +35,5 @@ view Shortfall() {
   missed = clues - game.outcomes.count(outcome => outcome == :met)
 
   <p class="verdict missed">"The rain missed {missed} of {clues.with_noun("clue", "clues")}."</p>
+  <p class="advice">"Choose a clue to trace it, or drag leaves to swap them."</p>
 }

@@ -1,11 +1,13 @@
 .supply { display: grid; gap: 0.3rem; }
 
+.prompt { margin: 0; font-weight: 600; }
+
 .ring {
   display: grid;
   grid-template-columns: 3.4rem 1fr;
   align-items: center;
   gap: 0.3rem;
-  padding: 0.35rem 0.4rem;
+  padding: 0.2rem 0.4rem;
   border-radius: 0.8rem;
   background: var(--well);
   transition: box-shadow 0.15s;

@@ -7,8 +7,19 @@ import ./wording
 
 pub view Supply() {
   <section class="supply" aria-label="Supply">
+    <p class="prompt">{prompt()}</p>
     for ring in reverse 1..=game.rosette.rim { <RingSupply ring={ring}/> }
   </section>
+}
+
+fn prompt() -> Text {
+  if hand.held is some(leaf) { return "Now choose a cell for this {leaf.height}." }
+  if game.attempt.is_complete() { return "To swap two leaves, drag one onto the other." }
+  if hand.selected is some(cell) and game.attempt.leaves.get(cell) is some(none) {
+    return "Now choose a leaf from its ring."
+  }
+
+  "Choose a leaf and a bare cell, or drag it there."
 }
 
 view RingSupply(ring: Ring) {

@@ -3,7 +3,7 @@ import browser
 import ./foliage
 import ./frog
 import ./labels { Label }
-import ./layout { board_size, cell_radius, perch }
+import ./layout { board_size, cell_radius, label_scale, perch }
 import ./leaves
 import ./pools
 import ./scene { Scene }
@@ -127,7 +127,7 @@ fn paint_label(pen: Pen, scene: Scene, cell: Cell) {
     pen,
     label,
     scene.surface(cell),
-    cell_radius(puzzle.rosette),
+    label_scale(puzzle.rosette),
     scene.seconds + F64(cell),
   )
 }

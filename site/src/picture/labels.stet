@@ -8,12 +8,11 @@ import ../rules/routes { Height }
 
 pub data Label { height: Height?, is_rooted: Bool, clue: Int?, is_met: Bool? }
 
-// A cell that has a clue shows it above the height. Everything here is drawn for a cell whose
-// radius is 100.
-pub fn paint(pen: Pen, label: Label, at: Point, radius: F64, seconds: F64) {
+// A cell that has a clue shows it above the height. The sizes here suit a cell whose radius is 100.
+pub fn paint(pen: Pen, label: Label, at: Point, scale: F64, seconds: F64) {
   pen.save()
   pen.translate(at.x, at.y)
-  pen.scale(radius / 100.0, radius / 100.0)
+  pen.scale(scale, scale)
   if label.clue is some(depth) {
     if depth == 0 { paint_dry_mark(pen) } else { paint_tadpole_clue(pen, depth, seconds) }
   }

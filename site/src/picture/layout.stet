@@ -19,10 +19,13 @@ pub fn Point.toward(self, other: Point, share: F64) -> Point {
 
 // From a cell's center to one of its corners.
 pub table cell_radius(rosette: Rosette) -> F64 {
-  :small  => 112.0
+  :small  => 126.0
   :medium => 92.0
   :large  => 76.0
 }
+
+// The cells of a large rosette are small, so their labels take up more of them.
+pub fn label_scale(rosette: Rosette) -> F64 { max(cell_radius(rosette), 86.0) / 100.0 }
 
 // How far up the picture one step of height goes.
 pub fn rise(rosette: Rosette) -> F64 { cell_radius(rosette) * 0.095 }
@@ -44,7 +47,7 @@ pub fn bearing(cell: Cell) -> F64 {
 
 // Where the frog sits, which is clear of the rim and inside the board.
 pub table perch(rosette: Rosette) -> Point {
-  :small  => Point { x: 330.0, y: 250.0 }
+  :small  => Point { x: 355.0, y: 270.0 }
   :medium => Point { x: 385.0, y: 320.0 }
   :large  => Point { x: 405.0, y: 375.0 }
 }

@@ -51,5 +51,7 @@ pub fn Scene.ease_from(edit self, before: Scene, seconds: F64) {
 
   @shower += (before.shower - @shower) * (-4.0 * seconds).exp()
   @joy = min(@joy, before.joy + seconds * 1.5)
-  @fullness = min(@fullness, before.fullness + seconds / seconds_to_fill)
+  if is_same_plant {
+    @fullness = min(@fullness, before.fullness + seconds / seconds_to_fill)
+  }
 }

@@ -8,9 +8,9 @@ pub const stops: List<Stop> = [
     title: "First cup",
     lesson: "Rain fills a hollow until it spills over the lowest leaf around it. This tadpole sits on a leaf 1 high and needs water 2 deep, so its pool has to stand at 3.",
     picture: """
-        4!  3
-      3   1!? 5!
         6!  3
+      3   1!? 5!
+        4!  3
       """,
   },
   Stop {
