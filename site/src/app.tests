@@ -1,4 +1,4 @@
-import test_tabs { css, open_tab, wait }
+import test_tabs { TestColor, css, open_tab, wait }
 import ./playing { cell, color_in, open_calm, stack, wait_for_paint }
 
 with test_tabs
@@ -51,4 +51,17 @@ test "a large plant and its buttons fit on a phone" {
 test "random steps break nothing" {
   set_time_limit(120s)
   open_calm(each("/?plant=1", "/?plant=4")).run_random_steps(60)
+}
+
+test "the canvas marks the same tadpoles, dry cells and rooted leaves as the buttons name" {
+  tab = open_calm("/?plant=4")
+  tab.drag(stack("Rim", 4), cell(7))
+  wait_for_paint()
+  numbers = List.filled_by(19, number => number)
+  tags = numbers.map(number => color_in(tab, number, 0.0, -0.285))
+  expect numbers.filter(number => tags[number] == TestColor { r: 201, g: 243, b: 255, a: 255 })
+    == [0, 1]
+  expect numbers.filter(number => tags[number] == TestColor { r: 246, g: 223, b: 168, a: 255 })
+    == [4]
+  expect color_in(tab, 7, -0.16, -0.02).r == 255 and color_in(tab, 18, -0.16, -0.02).r < 60
 }

@@ -100,3 +100,14 @@ test "the game goes on if what's saved can't be read, or nothing can be saved" {
   let_it_rain(tab)
   expect tab.is_visible("Every pool is just right")
 }
+
+test "with full motion, the pool fills gradually while it rains" {
+  tab = open_calm("/?plant=4")
+  set_leaves(tab, answer)
+  tab.set_reduced_motion(false)
+  tab.click("Let it rain")
+  wait(400ms)
+  expect not cells_painted_wet(tab).has(0)
+  wait(4s)
+  expect cells_painted_wet(tab).has(0)
+}
