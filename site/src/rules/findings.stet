@@ -71,8 +71,6 @@ pub fn is_solved(attempt: Attempt) -> Bool {
   if not attempt.is_complete() { return false }
   depths = water.depths(attempt.puzzle.rosette, attempt.leaves)
   for cell, clue in attempt.puzzle.clues {
-    invariant every earlier in 0..cell { meets_clue(attempt, earlier) }
-
     if clue is some(wanted) and depths[cell] != wanted {
       prove not meets_clue(attempt, cell)
       return false

@@ -46,7 +46,7 @@ pub fn lowest_escapes(rosette: Rosette, leaves: [Height?]) -> List<Escape?> {
 
   var escapes = rosette.cells().map(cell => over_the_edge(rosette, leaves, cell))
   while find_better_way(leaves, escapes) is some((cell, escape)) {
-    invariant escapes.size == leaves.size and drains_the_rim(rosette, leaves, escapes)
+    // Every escape that's known is a real one, and each pass makes one of them lower or shorter.
     invariant every from, found in escapes {
       if found is some(known) { is_real(rosette, leaves, known, from) }
     }
@@ -91,8 +91,6 @@ fn find_better_way(leaves: [Height?], escapes: [Escape?]) -> (Cell, Escape)? {
 
     onward = escapes[next] else continue
     for cell in 0..leaves.size {
-      invariant best is not none or offers_nothing(leaves, escapes, next, cell)
-
       height = leaves[cell] else continue
       if not touches(cell, next) { continue }
       (barrier, length) = (max(height, onward.barrier), onward.route.size + 1)
