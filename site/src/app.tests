@@ -1,4 +1,4 @@
-import test_tabs { TestColor, css, open_tab, wait }
+import test_tabs { TestColor, css, open_blank_tab, open_tab, wait }
 import ./playing { cell, color_in, open_calm, stack, wait_for_paint }
 
 with test_tabs
@@ -40,8 +40,10 @@ test "the page says what to do next" {
 }
 
 test "a large plant and its buttons fit on a phone" {
-  tab = open_calm("/?plant=14")
+  tab = open_blank_tab()
+  tab.add_touch_screen()
   tab.resize(360, 780)
+  tab.visit("/?plant=14")
   expect not tab.overflows_horizontally(css("html"))
   expect tab.bounding_boxes(css("#board button")).all(box => box.x >= 0.0 and box.width >= 44.0)
   rain = tab.bounding_box(css("#rain"))

@@ -1,6 +1,7 @@
-.tools { display: flex; }
+.tools { display: flex; flex-wrap: wrap; }
 .tools .end { margin-left: auto; }
-.tools button { padding-inline: 0.5rem; color: var(--faint); }
+.tools button { gap: 0.3rem; padding-inline: 0.4rem; color: var(--faint); font-size: 0.9rem; }
+.tools .icon { width: 2.3rem; min-width: 0; }
 
 .main-buttons { display: flex; gap: 0.5rem; }
 

@@ -7,7 +7,7 @@ pub view Legend() {
         <svg viewBox="106 50 42 18" aria-hidden="true"><Tadpole/></svg>"2"
       </span>
     </dt>
-    <dd>"This tadpole needs a depth of exactly 2."</dd>
+    <dd>"This tadpole needs water just 2 deep."</dd>
     <dt><span class="tag dry">"dry"</span></dt>
     <dd>"Rain has to drain away from here."</dd>
     <dt><span class="disk">"4"</span></dt>

@@ -1,6 +1,6 @@
 .supply { display: grid; gap: 0.3rem; }
 
-.prompt { margin: 0; font-weight: 600; }
+.prompt { margin: 0; font-size: 0.92rem; font-weight: 600; }
 
 .ring {
   display: grid;
