@@ -43,6 +43,7 @@ view CellButton(cell: Cell) {
     style.width="{percent(2.0 * half_width * radius)}%"
     style.height="{percent(2.0 * tilt * radius)}%"
     on.click={if drag.is_plain_click(event) { choose(cell) }}
+    on.keyup={if event.key == "Tab" and hand.held is none { hand.select(cell) }}
     on.pointerdown={drag.start_from_cell(cell, event)}
     on.pointermove={drag.follow(event)}
     on.pointerup={drag.finish(event)}

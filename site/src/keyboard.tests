@@ -33,3 +33,12 @@ test "keys don't reach the plant while the help is open" {
   tab.click("Got it")
   expect tab.count(css("dialog")) == 0 and tab.name_of(cell(7)) == "Rim 1: bare"
 }
+
+test "tabbing onto the plant selects a cell, so that a height can be typed at once" {
+  tab = open_calm("/?plant=4")
+  tab.click(cell(7))
+  tab.press("escape")
+  tab.press_in("How to play", "tab")
+  tab.press("4")
+  expect tab.name_of(cell(7)) == "Rim 1: height 4"
+}

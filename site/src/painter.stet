@@ -41,6 +41,7 @@ pub fn keep_backdrop(canvas: HTMLCanvasElement) {
 
 // For someone who has asked for less motion, time stands still and no drops fall.
 fn current_scene(is_calm: Bool, seconds: F64) -> Scene {
+  is_inspecting = hint.traced is not none or hand.selected is not none
   Scene {
     attempt: game.attempt,
     heights: game.attempt.leaves.map(leaf => F64(Int(leaf else 0))),
@@ -48,7 +49,7 @@ fn current_scene(is_calm: Bool, seconds: F64) -> Scene {
     fullness: if game.weather == :dry { 0.0 } else { 1.0 },
     shower: if game.weather == :raining and not is_calm { 1.0 } else { 0.0 },
     overflows: game.overflows,
-    joy: if game.is_won and hint.traced is none { 1.0 } else { 0.0 },
+    joy: if game.is_won and not is_inspecting { 1.0 } else { 0.0 },
     outcomes: game.outcomes,
     traced: hint.traced,
     trace: hint.finding,
