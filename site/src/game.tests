@@ -30,6 +30,7 @@ test "the rain fills a wrong attempt too, and marks the clues that it misses" {
   tab = open_calm("/?plant=4")
   set_leaves(tab, leaky)
   let_it_rain(tab)
+  tab.click("Close the hint")  // It shades the cells that are off its route.
   expect cells_painted_wet(tab) == [1]
   expect tab.texts(css(".verdict")) == ["The rain missed 2 of 3 clues."]
   is_crossed = [0, 1, 4].map(number => color_in(tab, number, 0.39, -0.3).r > 180)
