@@ -17,6 +17,8 @@ pub type Attempt { pub readonly puzzle: Puzzle, pub readonly leaves: List<Height
 pub type Refusal = rooted | none_left | different_rings
 
 pub fn Attempt.new(take puzzle: Puzzle) -> Attempt {
+  claim every cell, leaf in result.leaves { (leaf is not none) == result.puzzle.is_rooted[cell] }
+
   leaves = puzzle.rosette.cells()
     .map(cell => if puzzle.is_rooted[cell] { some(puzzle.answer[cell]) } else { none })
   Attempt { puzzle, leaves }
