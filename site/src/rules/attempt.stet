@@ -31,12 +31,18 @@ pub fn Attempt.spare(self, ring: Ring, height: Height) -> Int {
 
 pub fn Attempt.bare_count(self) -> Int { @leaves.count(leaf => leaf is none) }
 
-pub fn Attempt.is_complete(self) -> Bool { @leaves.all(leaf => leaf is not none) }
+pub fn Attempt.is_complete(self) -> Bool {
+  claim result == every leaf in @leaves { leaf is not none }
+
+  @bare_count() == 0
+}
 
 // Takes a leaf from the ring's supply. A leaf that was in the cell goes back there.
 pub fn Attempt.place(edit self, cell: Cell, height: Height) {
   require cell < @leaves.size
-  spec is_available = (old @leaves)[cell] == height or (old self).spare(ring_of(cell), height) > 0
+  spec given = tally(all_grown((old @puzzle).answer), ring_of(cell), height)
+  spec is_available =
+    (old @leaves)[cell] == height or tally(old @leaves, ring_of(cell), height) < given
   claim succeeds == (is_available and not @puzzle.is_rooted[cell])
   claim identical(@puzzle, old @puzzle)
   claim @leaves == if fails { old @leaves } else { (old @leaves).with_item_at(cell, height) }
@@ -82,7 +88,9 @@ pub fn Attempt.swap(edit self, a: Cell, b: Cell) {
 
 // In a complete attempt, each ring has used exactly its supply.
 pub proof fn uses_whole_supply(attempt: Attempt, ring: Ring, height: Height) {
-  claim if attempt.is_complete() { attempt.spare(ring, height) == 0 }
+  claim if (every leaf in attempt.leaves { leaf is not none }) {
+    tally(attempt.leaves, ring, height) == tally(all_grown(attempt.puzzle.answer), ring, height)
+  }
 
   fills_up(attempt.leaves, ring)
   fills_up(all_grown(attempt.puzzle.answer), ring)
