@@ -1,3 +1,4 @@
+h2 { outline: none; }
 ul { display: grid; gap: 0.5rem; margin: 0; padding-left: 1.1rem; }
 b { color: var(--water); }
 

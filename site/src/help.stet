@@ -5,7 +5,7 @@ import ./legend { Tadpole }
 
 pub view Help(on.close) {
   <Dialog class="dark" aria-label="How to play" on.close={on.close()}>
-    <h2>"How to play"</h2>
+    <h2 tabindex="-1" autofocus>"How to play"</h2>
     <p>
       "Bromeliads hold rain among their leaves, and some frogs raise their tadpoles there. Give each bare cell a leaf, so that the rain collects to just the depths that the tadpoles need."
     </p>
@@ -29,7 +29,7 @@ pub view Help(on.close) {
       <p>"The arrow keys choose a cell, and 1 to 6 give it a leaf."</p>
       <shortcuts.Sheet commands={keyboard.commands}/>
     </details>
-    <footer><button class="primary" autofocus on.click={on.close()}>"Got it"</button></footer>
+    <footer><button class="primary" on.click={on.close()}>"Got it"</button></footer>
   </Dialog>
 }
 
