@@ -62,14 +62,8 @@ fn paint_cell(pen: Pen, scene: Scene, cell: Cell) {
   leaves.paint(pen, puzzle.rosette, cell, scene.heights[cell])
   if scene.depth(cell) > 0.0 {
     pools.paint(pen, surface, radius, scene.depth(cell))
-    pools.paint_ripples(
-      pen,
-      surface,
-      radius,
-      cell,
-      scene.seconds,
-      if scene.shower > 0.3 { 4 } else { 1 },
-    )
+    ripples = if scene.shower > 0.3 { 4 } else { 1 }
+    pools.paint_ripples(pen, surface, radius, cell, scene.seconds, ripples)
   }
 }
 
