@@ -1,5 +1,9 @@
 import test_tabs { css }
-import ./playing { answer, cell, let_it_rain, open_calm, set_leaf, set_leaves }
+import ./playing { answer, cell, let_it_rain, open_calm, set_leaf, set_leaves, supply }
+import ./rules/attempt { Attempt }
+import ./rules/puzzle { from_picture }
+import ./rules/record
+import ./wording
 
 with test_tabs
 
@@ -54,4 +58,37 @@ test "a wild plant is the same for anyone who has its address" {
   cells = List.filled_by(19, number => tab.name_of(cell(number)))
   tab.reload()
   expect List.filled_by(19, number => tab.name_of(cell(number))) == cells
+}
+
+// The other tests of the record run as native code, and the page runs as JavaScript.
+test "the page grows the plant that's on record for a link" {
+  name = each("medium-7", "medium-4294967295", "large-0", "large-20270301")
+  entry = record.entries().first_where(entry => entry.name == name) else panic("it's on record")
+  puzzle = from_picture(entry.picture) else panic("the picture is a plant")
+  tab = open_calm("/?plant={name}")
+  for number in puzzle.rosette.cells() {
+    expect tab.name_of(cell(number)) == wording.describe_cell(Attempt(puzzle), number)
+  }
+
+  var stacks = List<Text>()
+  for ring in reverse 1..=puzzle.rosette.rim {
+    for height in 1..=6 {
+      count = Attempt(puzzle).spare(ring, height)
+      if count > 0 { stacks.push("{height}×{count}") }
+    }
+  }
+
+  expect supply(tab) == stacks
+}
+
+test "a wild plant that an earlier version saved as raised is still raised" {
+  tab = open_calm("/")
+  heights = "[4, 2, 5, 2, 1, 5, 1, 6, 4, 3, 3, 6, 5, 6, 5, 5, 5, 6, 5]"
+  tab.store(
+    :local,
+    "progress",
+    `{"plants":{"medium-7":{"is_raised":true,"heights":` + heights + `}}}`,
+  )
+  tab.visit("/?plant=medium-7")
+  expect tab.is_visible("Every pool is just right")
 }
