@@ -23,16 +23,18 @@ fn prompt() -> Text {
 }
 
 view RingSupply(ring: Ring) {
-  heights = Set.of(game.attempt.puzzle.supply(ring)).keys()
+  stacks = game.attempt.stacks(ring)
 
-  if heights.is_empty() { return }
+  if stacks.is_empty() { return }
 
   is_active = hand.held?.ring == ring or hand.selected.map(ring_of) == ring
 
   <div class="ring" class.active={is_active}>
     <span class="ring-name"><RingIcon ring={ring}/>{wording.ring_name(game.rosette, ring)}</span>
     <div class="stacks">
-      for height in heights { <Stack leaf={Leaf { ring, height }}/> }
+      for stack in stacks key stack.height {
+        <Stack leaf={Leaf { ring, height: stack.height }} left={stack.left}/>
+      }
     </div>
   </div>
 }
@@ -45,9 +47,7 @@ view RingIcon(ring: Ring) {
   </svg>
 }
 
-view Stack(leaf: Leaf) {
-  left = game.attempt.spare(leaf.ring, leaf.height)
-
+view Stack(leaf: Leaf, left: Int) {
   <button
     class="plain leaf-stack"
     class.spent={left == 0}

@@ -1,8 +1,8 @@
 // The player's arrangement of a puzzle's leaves, and the moves that change it.
 import ./puzzle { Puzzle, all_grown }
 import ./rosette { Cell, Ring, ring_of }
-import ./routes { Height }
-import ./tally { changes_by_one, fills_up, tally }
+import ./routes { Height, tallest }
+import ./tally { changes_by_one, fills_up, loose_tally, rooted_leaves_cancel, tally }
 
 pub type Attempt { pub readonly puzzle: Puzzle, pub readonly leaves: List<Height?> }
   claim @leaves.size == @puzzle.rosette.cell_count
@@ -17,6 +17,7 @@ pub type Attempt { pub readonly puzzle: Puzzle, pub readonly leaves: List<Height
 pub type Refusal = rooted | none_left | different_rings
 
 pub fn Attempt.new(take puzzle: Puzzle) -> Attempt {
+  claim identical(result.puzzle, old puzzle)
   claim every cell, leaf in result.leaves { (leaf is not none) == result.puzzle.is_rooted[cell] }
 
   leaves = puzzle.rosette.cells()
@@ -26,7 +27,52 @@ pub fn Attempt.new(take puzzle: Puzzle) -> Attempt {
 
 // How many leaves of this height the ring's supply still has.
 pub fn Attempt.spare(self, ring: Ring, height: Height) -> Int {
-  tally(all_grown(@puzzle.answer), ring, height) - tally(@leaves, ring, height)
+  claim result >= 0
+  claim result == @puzzle.given(ring, height) - @placed(ring, height)
+
+  answer = all_grown(@puzzle.answer)
+  proof rooted_leaves_cancel(answer, @leaves, @puzzle.is_rooted, ring, height)
+  tally(answer, ring, height) - tally(@leaves, ring, height)
+}
+
+// How many leaves of this height the player has put in the ring.
+spec fn Attempt.placed(self, ring: Ring, height: Height) -> Int {
+  loose_tally(@leaves, @puzzle.is_rooted, ring, height)
+}
+
+pub data Stack { height: Height, left: Int }
+
+// What the player is offered for a ring: a stack for each height in its supply, from the lowest. A
+// stack that has run out keeps its place.
+pub fn Attempt.stacks(self, ring: Ring) -> List<Stack> {
+  claim every stack in result { stack.left == @spare(ring, stack.height) }
+  claim every at in 1..result.size { result[at - 1].height < result[at].height }
+
+  claim every height: Height {
+    (any stack in result { stack.height == height }) == (@puzzle.given(ring, height) > 0)
+  }
+
+  // No leaf that could be placed is kept from the player.
+  claim every height: Height {
+    if @spare(ring, height) > 0 {
+      any stack in result { stack.height == height }
+    }
+  }
+
+  supply = @puzzle.supply(ring)
+  prove every height: Height { supply.has(height) == (@puzzle.given(ring, height) > 0) }
+  var stacks = List<Stack>()
+  for height in 1..tallest + 1 {
+    invariant every lower in 1..height {
+      (any stack in stacks { stack.height == lower }) == supply.has(lower)
+    }
+
+    invariant every stack in stacks { stack.height < height }
+
+    if supply.has(height) { stacks.push(Stack { height, left: @spare(ring, height) }) }
+  }
+
+  stacks
 }
 
 pub fn Attempt.bare_count(self) -> Int { @leaves.count(leaf => leaf is none) }
@@ -94,4 +140,14 @@ pub proof fn uses_whole_supply(attempt: Attempt, ring: Ring, height: Height) {
 
   fills_up(attempt.leaves, ring)
   fills_up(all_grown(attempt.puzzle.answer), ring)
+}
+
+// A complete attempt has placed just the leaves that `Puzzle.supply` lists.
+pub proof fn places_what_was_given(attempt: Attempt, ring: Ring, height: Height) {
+  claim if (every leaf in attempt.leaves { leaf is not none }) {
+    attempt.placed(ring, height) == attempt.puzzle.given(ring, height)
+  }
+
+  uses_whole_supply(attempt, ring, height)
+  prove attempt.spare(ring, height) >= 0
 }

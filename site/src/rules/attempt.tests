@@ -33,3 +33,9 @@ test "swapping with a bare cell moves the leaf" {
   attempt.swap(6, 1)
   expect attempt.leaves[1] == 5 and attempt.leaves[6] is none
 }
+
+test "a stack that has run out keeps its place" {
+  var attempt = Attempt(samples.pond())
+  attempt.place(7, 2)
+  expect attempt.stacks(2) == [Stack { height: 2, left: 0 }, Stack { height: 4, left: 2 }]
+}

@@ -1,6 +1,7 @@
 // A puzzle is a whole plant, of which the player is shown only some leaves and some depths.
 import ./rosette { Cell, Ring, Rosette, ring_of, spot_of }
 import ./routes { Height, is_level }
+import ./tally { loose_tally }
 import ./water
 
 pub type Puzzle {
@@ -41,8 +42,20 @@ pub fn Puzzle.clue_cells(self) -> List<Cell> {
 
 pub fn Puzzle.tadpole_count(self) -> Int { @clues.count(clue => clue is some(depth) and depth > 0) }
 
+// How many leaves of this height the ring's supply starts with.
+pub spec fn Puzzle.given(self, ring: Ring, height: Height) -> Int {
+  loose_tally(all_grown(@answer), @is_rooted, ring, height)
+}
+
 // The leaves that the player is given for a ring, from the lowest.
 pub fn Puzzle.supply(self, ring: Ring) -> List<Height> {
+  claim every height: Height {
+    result.count(leaf => leaf == height) == range_list(0, @answer.size)
+      .count(cell => ring_of(cell) == ring and not @is_rooted[cell] and @answer[cell] == height)
+  }
+
+  claim every at in 1..result.size { result[at - 1] <= result[at] }
+
   @rosette.cells_of(ring).filter(cell => not @is_rooted[cell]).map(cell => @answer[cell]).sorted()
 }
 

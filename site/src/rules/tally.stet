@@ -16,6 +16,40 @@ pub fn tally(leaves: [Height?], ring: Ring, height: Height) -> Int {
   count
 }
 
+// The same count, leaving out the leaves that are rooted.
+pub spec fn loose_tally(leaves: [Height?], is_rooted: [Bool], ring: Ring, height: Height) -> Int {
+  require leaves.size == is_rooted.size <= 37
+
+  range_list(0, leaves.size)
+    .count(cell => ring_of(cell) == ring and not is_rooted[cell] and leaves[cell] == height)
+}
+
+// Two arrangements that have the same rooted leaves differ only by their loose ones.
+pub proof fn rooted_leaves_cancel(
+  a: [Height?],
+  b: [Height?],
+  is_rooted: [Bool],
+  ring: Ring,
+  height: Height,
+) {
+  require a.size == b.size and b.size == is_rooted.size <= 37
+  require every cell in 0..a.size {
+    if is_rooted[cell] { a[cell] == b[cell] }
+  }
+
+  claim tally(a, ring, height) - tally(b, ring, height)
+    == loose_tally(a, is_rooted, ring, height) - loose_tally(b, is_rooted, ring, height)
+
+  prove every end in 0..=a.size {
+    range_list(0, end).count(cell => ring_of(cell) == ring and a[cell] == height)
+        - range_list(0, end).count(cell => ring_of(cell) == ring and b[cell] == height)
+      == range_list(0, end)
+          .count(cell => ring_of(cell) == ring and not is_rooted[cell] and a[cell] == height)
+        - range_list(0, end)
+          .count(cell => ring_of(cell) == ring and not is_rooted[cell] and b[cell] == height)
+  }
+}
+
 // Changing a cell's leaf takes one from the old height's tally, and adds one to the new height's.
 pub proof fn changes_by_one(leaves: [Height?], cell: Cell, leaf: Height?) {
   require cell < leaves.size <= 37
