@@ -1,6 +1,6 @@
 // Solves a puzzle as a person would, by crossing out what can't be and never by guessing. A puzzle
 // that can be finished this way has just one answer.
-import ./answers { has_an_answer, has_one_answer, is_answer }
+import ./answers { has_one_answer, is_answer }
 import ./puzzle { Puzzle }
 import ./rosette { Cell, Rosette }
 import ./routes { Height, tallest }
@@ -33,23 +33,13 @@ pub fn possible_heights(puzzle: Puzzle) -> List<List<Height>> {
     if notes.size() == before { break }
   }
 
-  prove every leaves: List<Height?> {
-    if is_answer(puzzle, leaves) {
-      every cell, leaf in leaves {
-        any option in notes.options[cell] { leaf == option.height }
-      }
-    }
-  } by {
-    notes_allow(puzzle, notes.options, leaves)
-  }
-
+  proof notes_allow(puzzle, notes.options)
   notes.options.map(options => Set.of(options.map(option => option.height)).keys())
 }
 
 pub fn is_deducible(puzzle: Puzzle) -> Bool {
   claim if result { has_one_answer(puzzle) }
 
-  proof has_an_answer(puzzle)
   possible_heights(puzzle).all(heights => heights.size == 1)
 }
 
@@ -96,19 +86,8 @@ fn Notes.match_neighbors(edit self) {
     invariant is_sound(@puzzle, @options)
 
     for neighbor in neighbors {
-      invariant is_sound(@puzzle, @options)
-
       theirs = @options[neighbor]
-      prove every truth: List<Option> {
-        if fits(@puzzle, truth) {
-          theirs.has(truth[neighbor])
-            and not would_spill(truth[cell], truth[neighbor])
-            and not would_spill(truth[neighbor], truth[cell])
-        }
-      } by {
-        touches_both_ways(cell, neighbor)
-      }
-
+      proof neighbors_agree(@puzzle, @options, cell, neighbor)
       @options[cell] = @options[cell].filter(mine => {
         theirs.any(other => not would_spill(mine, other) and not would_spill(other, mine))
       })
@@ -125,15 +104,7 @@ fn Notes.count_supplies(edit self) {
     cells = @puzzle.rosette.cells_of(ring)
     for low in 1..=tallest {
       for high in low..=tallest {
-        prove every truth: List<Option> {
-          if fits(@puzzle, truth) {
-            cells.count(cell => low <= truth[cell].height <= high)
-              == cells.count(cell => low <= @puzzle.answer[cell] <= high)
-          }
-        } by {
-          has_as_many(@puzzle, truth, ring, low, high)
-        }
-
+        proof has_as_many(@puzzle, ring, low, high)
         @share_out(cells, low, high, cells.count(cell => low <= @puzzle.answer[cell] <= high))
       }
     }
@@ -142,38 +113,13 @@ fn Notes.count_supplies(edit self) {
 
 fn Notes.share_out(edit self, cells: [Cell], low: Int, high: Int, supply: Int) {
   proved require every cell in cells { cell < @options.size }
-  proved require every truth: List<Option> {
-    if fits(@puzzle, truth) {
-      cells.count(cell => low <= truth[cell].height <= high) == supply
-    }
-  }
-
+  proved require always_has(@puzzle, cells, low, high, supply)
   claim identical(@puzzle, old @puzzle)
 
   needy = cells.filter(cell => @options[cell].all(option => low <= option.height <= high))
   able = cells.filter(cell => @options[cell].any(option => low <= option.height <= high))
   if needy.size == able.size { return }
-  prove every truth: List<Option> {
-    if fits(@puzzle, truth) {
-      every cell in able {
-        (if able.size == supply { low <= truth[cell].height <= high })
-          and (if needy.size == supply and not needy.has(cell) {
-            not (low <= truth[cell].height <= high)
-          })
-      }
-    }
-  } by {
-    lies_between(@options, truth, cells, low, high)
-    prove able.size
-      == cells.count(cell => @options[cell].any(option => low <= option.height <= high))
-    prove needy.size
-      == cells.count(cell => @options[cell].all(option => low <= option.height <= high))
-    prove cells.count(cell => low <= truth[cell].height <= high) == supply
-    prove every cell in able {
-      cells.has(cell) and @options[cell].any(option => low <= option.height <= high)
-    }
-  }
-
+  proof shares_rightly(@puzzle, @options, cells, low, high, supply, needy, able)
   for cell in able {
     invariant is_sound(@puzzle, @options)
 
@@ -191,8 +137,6 @@ fn Notes.keep_ways_out(edit self) {
   claim identical(@puzzle, old @puzzle)
 
   for level in 1..tallest {
-    invariant is_sound(@puzzle, @options)
-
     var is_open = @options.map(options => options.any(option => option.level <= level))
     must_drain =
       @puzzle.rosette.cells().filter(cell => @options[cell].all(option => option.level <= level))
@@ -217,13 +161,6 @@ fn Notes.keep_ways_out(edit self) {
         proof low_cells_drain(@puzzle, level, is_open, drains_without)
         is_open[cell] = true
         if must_drain.any(other => not drains_without[other]) {
-          prove every truth: List<Option> {
-            if fits(@puzzle, truth) { truth[cell].level <= level }
-          } by {
-            prove not covers(drains_without, truth, level)
-            prove not covers(open_cells.with_item_at(cell, false), truth, level)
-          }
-
           @options[cell].retain(option => option.level <= level)
         }
       }

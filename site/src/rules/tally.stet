@@ -39,15 +39,6 @@ pub proof fn rooted_leaves_cancel(
 
   claim tally(a, ring, height) - tally(b, ring, height)
     == loose_tally(a, is_rooted, ring, height) - loose_tally(b, is_rooted, ring, height)
-
-  prove every end in 0..=a.size {
-    range_list(0, end).count(cell => ring_of(cell) == ring and a[cell] == height)
-        - range_list(0, end).count(cell => ring_of(cell) == ring and b[cell] == height)
-      == range_list(0, end)
-          .count(cell => ring_of(cell) == ring and not is_rooted[cell] and a[cell] == height)
-        - range_list(0, end)
-          .count(cell => ring_of(cell) == ring and not is_rooted[cell] and b[cell] == height)
-  }
 }
 
 // Changing a cell's leaf takes one from the old height's tally, and adds one to the new height's.
