@@ -32,4 +32,7 @@ pub spec fn has_one_answer(puzzle: Puzzle) -> Bool {
   }
 }
 
+// The page offers no supply for the heart, so that has to be rooted.
+pub spec fn is_playable(puzzle: Puzzle) -> Bool { has_one_answer(puzzle) and puzzle.is_rooted[0] }
+
 pub proof fn has_an_answer(puzzle: Puzzle) { claim is_answer(puzzle, all_grown(puzzle.answer)) }

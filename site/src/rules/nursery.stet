@@ -1,5 +1,6 @@
 // Grows new puzzles. The same seed always gives the same one, so a link can name it.
 import random { Rng }
+import ./answers { is_playable }
 import ./deduction { is_deducible }
 import ./puzzle { Puzzle, all_grown }
 import ./rosette { Cell, Rosette }
@@ -12,6 +13,8 @@ const fewest_tadpoles = 3
 
 // Of a few seedlings, this keeps the one that leaves the player most to decide.
 pub fn grow(rosette: Rosette, seed: Int) -> Puzzle {
+  claim result.rosette == rosette and is_playable(result)
+
   var rng = random.new(seed)
   var puzzles = List<Puzzle>()
   while puzzles.size < seedlings {
@@ -83,15 +86,29 @@ fn spillways(rosette: Rosette, heights: [Height]) -> List<Cell> {
 // Frees every leaf that the player could work out. The heart stays rooted, since a ring of one
 // leaves nothing to decide.
 fn choose_rooted_leaves(edit puzzle: Puzzle, edit rng: Rng) {
-  for cell in puzzle.rosette.cells() { puzzle.set_rooted(cell, true) }
+  claim puzzle.rosette == old puzzle.rosette and is_playable(puzzle)
+
+  for cell in 0..puzzle.rosette.cell_count {
+    invariant puzzle.rosette == old puzzle.rosette
+      and every done in 0..cell { puzzle.is_rooted[done] }
+
+    puzzle.set_rooted(cell, true)
+  }
+
   for cell in shuffled(puzzle.rosette.cells()[1..], edit rng) {
-    puzzle.set_rooted(cell, false)
-    if not is_deducible(puzzle) { puzzle.set_rooted(cell, true) }
+    invariant puzzle.rosette == old puzzle.rosette and is_playable(puzzle)
+
+    var freer = puzzle
+    freer.set_rooted(cell, false)
+    if is_deducible(freer) { puzzle = freer }
   }
 }
 
 // Removes the dry marks that aren't needed, except on spillways, and now and then a tadpole.
 fn thin_out_clues(edit puzzle: Puzzle, edit rng: Rng) {
+  proved require is_playable(puzzle)
+  claim puzzle.rosette == old puzzle.rosette and is_playable(puzzle)
+
   kept = spillways(puzzle.rosette, puzzle.answer)
   for cell in shuffled(puzzle.clue_cells(), edit rng) {
     is_spare = if puzzle.clues[cell] == 0 {

@@ -1,5 +1,7 @@
 // Every plant that can be played, and the names by which links and saved games know them.
 import time
+import ./answers { is_playable }
+import ./deduction { is_deducible }
 import ./nursery
 import ./puzzle { Puzzle, from_picture }
 import ./rosette { Rosette }
@@ -37,7 +39,20 @@ pub fn from_name(name: Str) -> Plant? {
   :wild(rosette, try u32.of(try second.to_int()))
 }
 
+// The build puts each plant of the trail to the solver.
+const is_trail_approved: Bool = whole_trail().all(plant => is_approved(plant.puzzle()))
+
+claim is_trail_approved
+
+fn is_approved(puzzle: Puzzle) -> Bool {
+  claim if result { is_playable(puzzle) }
+
+  puzzle.is_rooted[0] and is_deducible(puzzle)
+}
+
 pub fn Plant.puzzle(self) -> Puzzle {
+  claim if self is :wild(rosette, _) { result.rosette == rosette and is_playable(result) }
+
   match self {
     :on_trail(number) => from_picture(stops[number - 1].picture) else panic("a stop has a picture")
     :wild(rosette, seed) => nursery.grow(rosette, seed)
