@@ -1,6 +1,9 @@
 // Judging an attempt against its clues. Hints and the rain both report what's found here.
-import ./attempt { Attempt }
-import ./rosette { Cell }
+import ./answers { is_answer }
+import ./attempt { Attempt, uses_whole_supply }
+import ./rosette { Cell, Ring }
+import ./puzzle { all_grown }
+import ./tally { tally }
 import ./routes { Escape, Height, holds_up_to, is_level, is_open_at, is_real, is_way_out }
 import ./water
 
@@ -78,6 +81,19 @@ pub fn is_solved(attempt: Attempt) -> Bool {
   }
 
   true
+}
+
+// The answers that the solver and the frog go by are just the attempts that win.
+pub proof fn an_answer_is_what_wins(attempt: Attempt) {
+  claim if is_solved(attempt) returns is_won { is_won == is_answer(attempt.puzzle, attempt.leaves) }
+
+  prove every ring: Ring, height: Height {
+    if attempt.is_complete() {
+      tally(attempt.leaves, ring, height) == tally(all_grown(attempt.puzzle.answer), ring, height)
+    }
+  } by {
+    uses_whole_supply(attempt, ring, height)
+  }
 }
 
 // Nobody is sent to mend a leak that isn't there. However the bare cells are filled in, the tadpole

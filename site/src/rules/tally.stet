@@ -58,6 +58,14 @@ pub proof fn changes_by_one(leaves: [Height?], cell: Cell, leaf: Height?) {
   }
 }
 
+pub proof fn fewer_leaves_count_less(some_leaves: [Height?], all_leaves: [Height?]) {
+  require some_leaves.size == all_leaves.size <= 37
+  require every cell, leaf in some_leaves { leaf is none or leaf == all_leaves[cell] }
+  claim every ring: Ring, height: Height {
+    tally(some_leaves, ring, height) <= tally(all_leaves, ring, height)
+  }
+}
+
 // If no cell is bare, a ring's tallies add up to its number of cells.
 pub proof fn fills_up(leaves: [Height?], ring: Ring) {
   require leaves.size <= 37
