@@ -1,13 +1,18 @@
 // Where full pools spill.
 import ./rosette { Cell, Rosette }
-import ./routes { Height }
+import ./routes { Height, is_level, is_open_at, is_way_out }
 import ./water
 
 // A route for each dry cell that a pool overflows onto. It starts in the pool, next to that cell.
 pub fn overflows(rosette: Rosette, leaves: [Height?]) -> List<List<Cell>> {
+  require leaves.size == rosette.cell_count and leaves.all(leaf => leaf is not none)
+  claim every route in result { is_overflow(rosette, leaves, route) }
+
   depths = water.depths(rosette, leaves)
   var routes = List<List<Cell>>()
   for found in water.lowest_escapes(rosette, leaves) {
+    invariant every kept in routes { is_overflow(rosette, leaves, kept) }
+
     route = found?.route else continue
     [from, onto, ..] = route[..] else continue
     is_new = not routes.any(other => other[1] == onto)
@@ -15,4 +20,20 @@ pub fn overflows(rosette: Rosette, leaves: [Height?]) -> List<List<Cell>> {
   }
 
   routes
+}
+
+// The route starts under water, and goes from there onto a dry leaf. It leads over the rim, and no
+// leaf on it is above the pool's surface.
+spec fn is_overflow(rosette: Rosette, leaves: [Height?], route: [Cell]) -> Bool {
+  leaves.size == rosette.cell_count
+    and route.size >= 2
+    and is_way_out(rosette, route, route[0])
+    and leaves[route[0]] is some(floor)
+    and leaves[route[1]] is some(lip)
+    and is_level(rosette, leaves, route[1], lip)
+    and any surface: Height {
+      floor < surface
+        and is_level(rosette, leaves, route[0], surface)
+        and is_open_at(leaves, route, surface)
+    }
 }

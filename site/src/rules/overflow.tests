@@ -20,3 +20,14 @@ test "an overflow doesn't climb out of a lower pool over a taller leaf" {
   // The heart is at 4, and spills into a pool at 3 that leaves by a leaf of 3.
   expect overflows_of(:on_trail(15))[0] == [1, 0, 3, 11, 25]
 }
+
+test "the water of every wet cell leaves by a stream" (rosette: Rosette, heights: [Height; 37]) {
+  leaves = all_grown(heights[..rosette.cell_count])
+  depths = water.depths(rosette, leaves)
+  lips = overflows(rosette, leaves).map(route => route[1])
+  expect Set.of(lips).size == lips.size
+  for cell, found in water.lowest_escapes(rosette, leaves) {
+    if depths[cell] == 0 { continue }
+    expect found?.route.first_where(other => depths[other] == 0) is some(lip) and lips.has(lip)
+  }
+}
