@@ -5,8 +5,10 @@
 //      16   5   0   2  10    5!  4!  2!T1 4!  6!
 //        15   4   3  11        5!  dry 5!  4!
 //          14  13  12            .   6!  5!
+import json
 import test_tabs { BrowserTab, TestColor, css, open_blank_tab, wait }
 import ./rules/plants { Plant }
+import ./rules/progress { Progress, SavedPlant }
 
 // With motion reduced, the canvas is painted only when it changes, which keeps a test quick.
 pub fn open_calm(address: Str) -> BrowserTab {
@@ -15,6 +17,16 @@ pub fn open_calm(address: Str) -> BrowserTab {
   tab.set_frame_rate(5)
   tab.resize(1200, 800)
   tab.visit(address)
+  tab
+}
+
+// Opens a saved game, which has a height for each cell in the order of their numbers.
+pub fn open_saved(plant: Plant, heights: [Int]) -> BrowserTab {
+  var progress = Progress {}
+  progress.plants[plant.name()] = SavedPlant { heights }
+  tab = open_calm("/?plant={plant.name()}")
+  tab.store(:local, "progress", json.encode(progress))
+  tab.reload()
   tab
 }
 
@@ -66,12 +78,4 @@ pub fn cells_painted_wet(tab: BrowserTab) -> List<Int> {
   })
 }
 
-// Fills a plant in from its answer, by the keyboard.
-pub fn solve(tab: BrowserTab, plant: Plant) {
-  puzzle = plant.puzzle()
-  for number in puzzle.rosette.cells() {
-    if puzzle.is_rooted[number] { continue }
-    tab.click(cell(number))
-    tab.press("{puzzle.answer[number]}")
-  }
-}
+pub fn answer_to(plant: Plant) -> List<Int> { plant.puzzle().answer.map(height => Int(height)) }

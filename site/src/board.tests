@@ -1,0 +1,49 @@
+import test_tabs
+import ./playing { answer_to, cell, let_it_rain, open_calm, open_saved, set_leaves }
+import ./reading { labels }
+
+with test_tabs
+
+fn words(picture: Str) -> List<Text> { picture.words().list().map(word => Text(word)) }
+
+test "the canvas shows each height and each tadpole's depth, and follows the moves" {
+  set_time_limit(120s)
+  tab = open_calm("/?plant=4")
+  expect labels(tab, :medium) == words("""
+          5!    .     .
+       6!    .    ./2   5!
+    5!    4!   2!/1   4!   6!
+       5!  ./dry  5!    4!
+          .     6!    5!
+    """)
+
+  set_leaves(tab, [(1, 5), (4, 1), (6, 3), (7, 4), (7, 2), (14, 4)])
+  tab.drag(cell(14), cell(8))
+  expect labels(tab, :medium) == words("""
+          5!    2     4
+       6!    3    5/2   5!
+    5!    4!   2!/1   4!   6!
+       5!  1/dry  5!    4!
+          .     6!    5!
+    """)
+}
+
+test "the smallest plant's digits can be read" {
+  expect labels(open_calm("/?plant=1"), :small) == words("6! . . 1!/2 5! 4! .")
+}
+
+test "a large plant's digits can be read in its pools, beside the ticks and over a hint's arrow" {
+  set_time_limit(120s)
+  tab = open_saved(:on_trail(15), answer_to(:on_trail(15)))
+  let_it_rain(tab)
+  tab.click(cell(1))
+  expect labels(tab, :large) == words("""
+                3      6      6      6
+            5!     6!    2/2    2/2     6
+         4!    1/1     5     1/3     1      5!
+      6!   2/dry 4!/dry 4!/dry    5      5      1!
+         1      6!     1     1/2    2/1     3
+            5!     1    5/dry   1/2     3
+                6!     4!     4!     6!
+    """)
+}

@@ -1,0 +1,98 @@
+// Reads the labels on the canvas from its pixels, as a sighted player does.
+import test_tabs { BrowserTab, TestColor, css }
+import ./picture/layout { board_size, label_scale }
+import ./playing { cell, wait_for_paint }
+import ./rules/rosette { Rosette }
+
+// The digits from 0 to 7, in a bold face with no serifs. A dash may be ink or paper, since fonts
+// differ.
+const specimens = """
+  ..-###-..  .---##...  .-####-..  .-####--.  ....-##..  .######-.  ..-####-.  .#######.
+  .-#####-.  .--###...  .#----#-.  .----##-.  ...-###..  .##-----.  .-##----.  .-----##.
+  .##-.-##.  .---##...  .--..-#-.  .--..-#-.  ..-#-##..  .##---...  .##-.....  ....-##-.
+  .##...##.  ...-##...  .....-##.  ..--###-.  .-##.##..  .######-.  .##-##--.  ....###..
+  .##...##.  ...-##...  ....-##-.  ..--###-.  .##..##..  .----###.  -##---##-  ...-##-..
+  .##...##.  ...-##...  ..--##-..  .....-##.  -#---##--  .....-##.  .##-..##-  ...###...
+  .##-.-##.  ...-##...  .-##--...  .--..-##.  -#######-  .--..-##.  .##-..##-  ..-##-...
+  .-#####-.  .---##--.  .##-----.  .#---###.  .----##-.  .#---###.  .-##--##.  ..###....
+  ..-###-..  .--###--.  .#######.  .-####-..  .....##..  .-####-..  ..-###-..  ..##-....
+  """
+
+const grid = 9
+const most_mistakes = 5
+
+const cream = TestColor { r: 255, g: 248, b: 225, a: 255 }
+const dark_seed = TestColor { r: 34, g: 54, b: 44, a: 255 }
+const tadpole_tag = TestColor { r: 201, g: 243, b: 255, a: 255 }
+const dry_tag = TestColor { r: 246, g: 223, b: 168, a: 255 }
+
+// Looks at the canvas in a label's own units, from the middle of a cell's button.
+data Lens { tab: BrowserTab, x: F64, y: F64, scale: F64 }
+
+fn Lens.color(self, x: F64, y: F64) -> TestColor {
+  @tab.color_at(css("#scene"), @x + x * @scale, @y + y * @scale)
+}
+
+// A word for each cell, in reading order. It's the height or a dot, then ! if the leaf is rooted,
+// and then a slash and the clue if there is one. A digit that can't be read is a question mark.
+pub fn labels(tab: BrowserTab, rosette: Rosette) -> List<Text> {
+  tab.resize(1200, 800, pixel_ratio: 2.0)  // Sharper pixels make for a surer reading.
+  wait_for_paint()
+  canvas = tab.bounding_box(css("#scene"))
+  scale = tab.bounding_box(css("#board")).width / board_size * label_scale(rosette)
+  rosette.reading_order().map(number => {
+    box = tab.bounding_box(cell(number))
+    (x, y) = (box.x - canvas.x + box.width / 2.0, box.y - canvas.y + box.height / 2.0)
+    Lens { tab, x, y, scale }.label()
+  })
+}
+
+fn Lens.label(self) -> Text {
+  tag = @color(6.0, -49.5)
+  if tag == dry_tag { return "{@height(20.0, 36.0)}/dry" }
+  if tag == tadpole_tag { return "{@height(20.0, 36.0)}/{@digit(28.0, -31.0, 40.0, tag)}" }
+  @height(-4.0, 48.0)
+}
+
+fn Lens.height(self, y: F64, size: F64) -> Text {
+  seed = @color(0.0, y - size * 0.53)
+  if seed != cream and seed != dark_seed { return "." }
+  "{@digit(0.0, y, size, seed)}{if seed == dark_seed { "!" } else { "" }}"
+}
+
+// Ink is whatever stands out well from the paper, so a digit that's faint can't be read.
+fn Lens.has_ink(self, x: F64, y: F64, paper: TestColor) -> Bool { (@color(x, y).g - paper.g).abs() > 90 }
+
+// Where the ink starts, coming from `reach` away toward the middle.
+fn Lens.edge(self, x: F64, y: F64, reach: F64, paper: TestColor) -> F64? {
+  for step in 0..10 {
+    at = y + reach * (1.0 - 0.04 * F64(step))
+    if [-0.2, 0.0, 0.2].any(side => @has_ink(x + side * reach, at, paper)) { return at }
+  }
+
+  none
+}
+
+// Lays a grid over the ink from its top to its bottom, and finds the specimen that's most like it.
+fn Lens.digit(self, x: F64, y: F64, size: F64, paper: TestColor) -> Text {
+  top = @edge(x, y, -0.44 * size, paper) else return "?"
+  bottom = @edge(x, y, 0.44 * size, paper) else return "?"
+  step = (bottom - top) / F64(grid)
+  is_ink = List.filled_by(grid * grid, at => {
+    @has_ink(x + F64(at % grid - grid / 2) * step * 0.9, top + (F64(at / grid) + 0.5) * step, paper)
+  })
+
+  ranked = List.filled_by(8, guess => (mistakes(is_ink, guess), guess)).sorted()
+  (fewest, digit) = ranked[0]
+  if fewest <= most_mistakes and fewest < ranked[1].0 { "{digit}" } else { "?" }
+}
+
+fn mistakes(is_ink: [Bool], digit: Int) -> Int {
+  marks = specimens.lines().map(line => Text(line.words().list()[digit])).join("")
+  var count = 0
+  for at, has_ink in is_ink {
+    if marks[at] == if has_ink { '.' } else { '#' } { count += 1 }
+  }
+
+  count
+}
