@@ -47,3 +47,23 @@ test "a large plant's digits can be read in its pools, beside the ticks and over
                 6!     4!     4!     6!
     """)
 }
+
+// A 6 with a tadpole stands in front of a 1, in the third row from the bottom.
+test "the mark on a tall leaf's clue doesn't hide the height of a low leaf behind it" {
+  set_time_limit(120s)
+  inside = [3, 1, 5, 3, 1, 4, 1, 2, 2, 1, 6, 2, 2, 1, 6, 5, 2, 3, 1]
+  tab = open_saved(
+    :wild(:large, 8),
+    inside + [2, 6, 6, 6, 5, 5, 5, 6, 4, 5, 1, 1, 5, 4, 2, 5, 4, 4],
+  )
+  let_it_rain(tab)
+  expect labels(tab, :large) == words("""
+                4!     2      6      6
+            4!     1   2!/dry  2/1     6!
+         5!    3/1    1/1   1/dry    1      5!
+      2   2!/dry    4!  3!/dry    5     6/3     5!
+         4!     5!    1/2    3/2     2      5!
+            5!    6/2    1/1    2/1     6
+                1      1      5!     4!
+    """)
+}

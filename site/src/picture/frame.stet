@@ -49,7 +49,7 @@ pub fn paint(pen: Pen, scene: Scene) {
 
   // Labels go over the whole plant, so that a tall leaf never hides the one behind it.
   pen.global_alpha = 1.0 - scene.joy
-  for cell in rosette.cells() { paint_label(pen, scene, cell) }
+  labels.paint(pen, rosette.cells().map(cell => label_of(scene, cell)), label_scale(rosette), scene.seconds)
   pen.global_alpha = scene.joy
   if scene.joy > 0.0 { paint_swimmers(pen, scene) }
   pen.global_alpha = 1.0
@@ -108,20 +108,13 @@ fn paint_swimmers(pen: Pen, scene: Scene) {
   }
 }
 
-fn paint_label(pen: Pen, scene: Scene, cell: Cell) {
+fn label_of(scene: Scene, cell: Cell) -> Label {
   puzzle = scene.attempt.puzzle
-  label = Label {
+  Label {
+    at: scene.surface(cell),
     height: scene.attempt.leaves[cell],
     is_rooted: puzzle.is_rooted[cell],
     clue: puzzle.clues[cell],
     is_met: scene.outcomes[cell].map(outcome => outcome == :met),
   }
-
-  labels.paint(
-    pen,
-    label,
-    scene.surface(cell),
-    label_scale(puzzle.rosette),
-    scene.seconds + F64(cell),
-  )
 }
