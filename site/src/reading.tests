@@ -50,7 +50,10 @@ pub fn labels(tab: BrowserTab, rosette: Rosette) -> List<Text> {
 fn Lens.label(self) -> Text {
   tag = @color(6.0, -49.5)
   if tag == dry_tag { return "{@height(20.0, 36.0)}/dry" }
-  if tag == tadpole_tag { return "{@height(20.0, 36.0)}/{@digit(28.0, -31.0, 40.0, tag)}" }
+  if tag == tadpole_tag {
+    return "{@height(20.0, 36.0)}/{@digit(28.0, -31.0, 40.0, tag)}"
+  }
+
   @height(-4.0, 48.0)
 }
 
@@ -61,7 +64,9 @@ fn Lens.height(self, y: F64, size: F64) -> Text {
 }
 
 // Ink is whatever stands out well from the paper, so a digit that's faint can't be read.
-fn Lens.has_ink(self, x: F64, y: F64, paper: TestColor) -> Bool { (@color(x, y).g - paper.g).abs() > 90 }
+fn Lens.has_ink(self, x: F64, y: F64, paper: TestColor) -> Bool {
+  (@color(x, y).g - paper.g).abs() > 90
+}
 
 // Where the ink starts, coming from `reach` away toward the middle.
 fn Lens.edge(self, x: F64, y: F64, reach: F64, paper: TestColor) -> F64? {

@@ -49,7 +49,12 @@ pub fn paint(pen: Pen, scene: Scene) {
 
   // Labels go over the whole plant, so that a tall leaf never hides the one behind it.
   pen.global_alpha = 1.0 - scene.joy
-  labels.paint(pen, rosette.cells().map(cell => label_of(scene, cell)), label_scale(rosette), scene.seconds)
+  labels.paint(
+    pen,
+    rosette.cells().map(cell => label_of(scene, cell)),
+    label_scale(rosette),
+    scene.seconds,
+  )
   pen.global_alpha = scene.joy
   if scene.joy > 0.0 { paint_swimmers(pen, scene) }
   pen.global_alpha = 1.0

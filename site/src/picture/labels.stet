@@ -15,7 +15,12 @@ pub fn paint(pen: Pen, labels: [Label], scale: F64, seconds: F64) {
   for cell, label in labels {
     depth = label.clue else continue
     move_onto(pen, label, scale)
-    if depth == 0 { paint_dry_mark(pen) } else { paint_tadpole_clue(pen, depth, seconds + F64(cell)) }
+    if depth == 0 {
+      paint_dry_mark(pen)
+    } else {
+      paint_tadpole_clue(pen, depth, seconds + F64(cell))
+    }
+
     if label.is_met is some(is_met) { paint_verdict(pen, is_met) }
     pen.restore()
   }
