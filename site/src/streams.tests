@@ -183,7 +183,7 @@ test "streams run from full pools to the rim, across leaves and lower pools, and
   set_time_limit(120s)
   case: (Int, List<List<Int>>) = each(
     (10, [[15, 4, 0, 1, 8, 20], [18, 19]]),
-    (14, [[2, 0, 5, 17, 34], [6, 7, 19], [14, 29]]),
+    (14, [[2, 0, 5, 17, 34], [6, 7, 19], [8, 7, 19], [14, 29]]),
     (15, [[1, 0, 3, 11, 25], [12, 26], [17, 16, 32]]),
   )
   plant = Plant.on_trail(case.0)

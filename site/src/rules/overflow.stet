@@ -3,7 +3,8 @@ import ./rosette { Cell, Rosette }
 import ./routes { Height, is_level, is_open_at, is_way_out }
 import ./water
 
-// A route for each dry cell that a pool overflows onto. It starts in the pool, next to that cell.
+// A route for each pool, and each dry cell that it overflows onto. It starts in the pool, next to
+// that cell.
 pub fn overflows(rosette: Rosette, leaves: [Height?]) -> List<List<Cell>> {
   require leaves.size == rosette.cell_count and leaves.all(leaf => leaf is not none)
   claim every route in result { is_overflow(rosette, leaves, route) }
@@ -15,11 +16,24 @@ pub fn overflows(rosette: Rosette, leaves: [Height?]) -> List<List<Cell>> {
 
     route = found?.route else continue
     [from, onto, ..] = route[..] else continue
-    is_new = not routes.any(other => other[1] == onto)
-    if depths[from] > 0 and depths[onto] == 0 and is_new { routes.push(route) }
+    if depths[from] == 0 or depths[onto] > 0 { continue }
+    pool = pool_around(rosette, depths, from)
+    if not routes.any(other => other[1] == onto and pool.has(other[0])) { routes.push(route) }
   }
 
   routes
+}
+
+// The wet cells that are joined to this one by water.
+fn pool_around(rosette: Rosette, depths: [Int], start: Cell) -> Set<Cell> {
+  var pool = Set<Cell>(), waiting: List<Cell> = [start]
+  while waiting.pop() is some(cell) {
+    if depths[cell] == 0 or pool.has(cell) { continue }
+    pool.add(cell)
+    waiting.extend(rosette.neighbors(cell))
+  }
+
+  pool
 }
 
 // The route starts under water, and goes from there onto a dry leaf. It leads over the rim, and no
