@@ -96,6 +96,14 @@ pub proof fn an_answer_is_what_wins(attempt: Attempt) {
   }
 }
 
+// A clue's tick or cross, and a hint's verdict, go by the cell's true level.
+pub proof fn an_outcome_goes_by_the_level(attempt: Attempt, finding: Finding, level: Height) {
+  require is_true_of(attempt, finding)
+  require is_level(attempt.puzzle.rosette, attempt.leaves, finding.cell, level)
+  claim (finding.outcome() == :leaks) == (level < finding.height + finding.wanted)
+  claim (finding.outcome() == :too_deep) == (level > finding.height + finding.wanted)
+}
+
 // Nobody is sent to mend a leak that isn't there. However the bare cells are filled in, the tadpole
 // is left with less water than it needs.
 pub proof fn a_leak_is_no_false_alarm(

@@ -33,6 +33,8 @@ pub fn Progress.next_on_trail(self) -> Plant? {
 // What's saved could have been edited by hand. So the leaves are placed one by one under the usual
 // rules, and any that's refused is left in the supply.
 pub fn Progress.resume(self, plant: Plant, take puzzle: Puzzle) -> Attempt {
+  claim identical(result.puzzle, old puzzle)
+
   var attempt = Attempt(puzzle)
   saved = @plants.get(plant.name()) else return attempt
   for cell in attempt.puzzle.rosette.cells() {
