@@ -48,6 +48,19 @@ test "a large plant's digits can be read in its pools, beside the ticks and over
     """)
 }
 
+test "a wild plant's clues can be read before any leaf is placed, down to a depth of 4" {
+  set_time_limit(120s)
+  expect labels(open_calm("/?plant=large-1"), :large) == words("""
+                5!     .      4!     .
+            5!    ./1     5!     .      5!
+         .      5!     5!    ./1     .      5!
+      2!     .    ./dry   1!/1    .     ./4     .
+         3!   ./dry  ./dry    6!     .      .
+            4!    ./2     .     ./1     5!
+                4!     4!     5!     4!
+    """)
+}
+
 // A 6 with a tadpole stands in front of a 1, in the third row from the bottom.
 test "the mark on a tall leaf's clue doesn't hide the height of a low leaf behind it" {
   set_time_limit(120s)
