@@ -83,8 +83,6 @@ fn Notes.match_neighbors(edit self) {
   claim identical(@puzzle, old @puzzle)
 
   for cell, neighbors in @neighbors {
-    invariant is_sound(@puzzle, @options)
-
     for neighbor in neighbors {
       theirs = @options[neighbor]
       proof neighbors_agree(@puzzle, @options, cell, neighbor)

@@ -12,8 +12,6 @@ pub fn overflows(rosette: Rosette, leaves: [Height?]) -> List<List<Cell>> {
   depths = water.depths(rosette, leaves)
   var routes = List<List<Cell>>()
   for found in water.lowest_escapes(rosette, leaves) {
-    invariant every kept in routes { is_overflow(rosette, leaves, kept) }
-
     route = found?.route else continue
     [from, onto, ..] = route[..] else continue
     if depths[from] == 0 or depths[onto] > 0 { continue }

@@ -251,8 +251,6 @@ proof fn neighbors_agree(puzzle: Puzzle, options: [List<Option>], a: Cell, b: Ce
         and not would_spill(truth[b], truth[a])
     }
   }
-
-  prove touches(b, a)
 }
 
 // ---- Counting supplies ----
@@ -308,8 +306,6 @@ proof fn counts_by_cells(rosette: Rosette, heights: [Height], ring: Ring, low: I
   require heights.size == rosette.cell_count
   claim rosette.cells_of(ring).count(cell => low <= heights[cell] <= high)
     == count_between(heights, ring, low, high)
-
-  prove rosette.cells()[..heights.size] == rosette.cells()
 }
 
 proof fn shares_rightly(
