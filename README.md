@@ -21,35 +21,47 @@ Your leaves are saved in the browser. The address names the plant, so you can se
 
 ## The rules, and what's proved
 
-These are proved for every plant and every arrangement. The claims are in site/src/rules, and routes.stet defines their terms.
+These are proved for every plant and every arrangement. The claims are in site/src/rules, where routes.stet and answers.stet define their terms. They stop at the rules: no claim says what the page draws, or that it passes the rules the right plant.
 
 - **A cell's level is the lowest barrier on any route out, and its depth is that level minus its height.** A route is a chain of touching cells that ends on the rim, and its barrier is its tallest leaf. The search for it always ends.
 - **Each ring uses exactly its supply.** No ring ever has more leaves of a height than it was given, and a complete attempt has none to spare. A rooted leaf never moves. A move is refused only if it would break one of these rules or swap leaves between rings, and it then changes nothing.
-- **A reported leak has a real escape route.** It starts at the tadpole, crosses only leaves that are in place, and no route over those is lower. However the bare cells are filled in, that tadpole is left short of water.
+- **The stacks on offer are that same supply.** A ring has one stack for each height that it was given, and its count is the number given less the number placed. The heart has no stack, and is always rooted.
+- **A reported leak has a real escape route.** It starts at the tadpole, crosses only leaves that are in place, and no route over those is lower. However the bare cells are filled in, that tadpole is left short of water. A clue is called a leak, met or too deep just as its level over the placed leaves is below, at or above what it needs.
+- **A stream is a real way out of a pool.** It starts under water, goes onto a dry leaf, and reaches the rim over no leaf above that pool's surface. That every pool has one is only tested.
 - **An attempt counts as solved just when it's complete and meets every clue.**
-- **Every puzzle has an arrangement that meets its clues.**
+- **Every plant has just one answer.** Every puzzle has an arrangement that meets its clues. The solver never crosses out a height that any such arrangement has, so a puzzle that it finishes has no other. The nursery is proved to keep that true for every seed, though not to finish. For the trail, the build runs the solver on each plant, and `stet prove` fails unless it finishes them all.
+- **The frog is right.** On a plant with one answer, a leaf that she takes back doesn't belong in that cell, and one that she places does. Her move is never one that's refused, and she has none just when the attempt is solved.
 
 ## What's only tested
 
 - That the table of cells makes a hexagon, with six neighbors for each cell inside the rim. The proofs take their routes from that table.
-- That a puzzle has just one answer, which needs no guessing. The trail and each wild plant have to pass a solver that only deduces. That solver is tested on random plants, and compared with trying every arrangement on some of the smaller ones. The frog's advice relies on this.
+- That a wild plant gets grown at all, has tadpoles and leaves to place, and can be finished by the solver, which never guesses. A separate search also counts the answers of the whole trail and of 77 wild plants, and finds one each.
+- That a name goes on leading to the same plant. rules/record.txt has the whole trail and 65 wild plants, four of which are also grown by the page itself. A change that spared all of those wouldn't be noticed.
 - That a route never visits a cell twice, and never climbs out of a lower pool that it crosses.
-- All that the page does and shows: the supply's stacks, the hints' words and routes, dragging, keys, undo and saving. The tests read pools, leaves, marks and a leak's arrow back from the canvas's pixels.
+- All that the page does and shows: drawing the stacks, the hints' words, dragging, keys, undo and saving.
+- What's on the canvas, which the tests read back from its pixels for a few plants:
+  - every height and every tadpole's depth, by the shapes of the digits, on all three sizes of plant;
+  - every step of a hint's arrow, on routes of up to eleven cells, and that it takes no other step;
+  - the streams in the same way, except in water that's 1 deep, which has their color;
+  - pools, leaves, tags, and the colors of ticks and crosses.
 
-The digits on the canvas, the frog and the falling rain have only been checked by eye. The code for the sounds runs in the tests, but nobody has listened to it.
+The reader of digits has been tried with DejaVu Sans and Liberation Sans. If your system's font gives question marks, adjust the specimens in reading.tests.
+
+The frog's picture, the arrow's head, the word "dry" and the falling rain have only been checked by eye. The code for the sounds runs in the tests, but nobody has listened to it.
 
 ## Decisions
 
 - The brief doesn't say what a hint means while some cells are bare. Here a route crosses only leaves that are in place, so a leak is certain, while "right" and "too deep" are marked "so far".
 - Heights run from 1 to 6. The heart is always rooted, since a ring of one leaves nothing to decide.
-- A wild plant is named by its seed, so changing nursery.stet, deduction.stet or the choice among equal routes changes what old links lead to.
+- A wild plant is named by its seed, so changing nursery.stet, deduction.stet or the choice among equal routes changes what old links lead to. So would a change to Stet's `random`. The record is there to catch that, so don't rewrite it to make a test pass.
+- Heights are painted over everything else on the plant. So where a tall leaf stands in front of a low one, part of its clue's tick or cross may be covered.
 - The page uses Stet's look, icons, dialog, tooltips, shortcuts and undo. It leaves out extra/sortable, which reorders a list, since leaves are dropped on fixed cells of a canvas. It leaves out toasts, since a refusal belongs beside the supply, where it doesn't cover the plant.
 
 ## The code
 
 | In site/src | What it has |
 |-|-|
-| rules/ | The rosette, water, puzzles, attempts, the solver and the nursery. There are no vars or views here. |
+| rules/ | The rosette, water, puzzles, attempts, the solver and the nursery. soundness.stet is the solver's proof. There are no vars or views here. |
 | picture/ | Painting one frame of the canvas from a `Scene` |
 | game, hand, hint, drag | The page's state, and the moves that change it |
 | painter | The loop that turns that state into scenes |
