@@ -44,3 +44,15 @@ test "a drag that's interrupted leaves the leaf where it was" {
   tab.click(cell(7))
   expect tab.is_enabled("Take back")
 }
+
+// Cell 9 is a 5, and its upper left part is drawn over cell 8.
+test "a drop on a tall leaf doesn't go to the bare cell behind it" {
+  tab = open_calm("/?plant=4")
+  box = tab.bounding_box(cell(9))
+  tab.hover(stack("Rim", 4))
+  tab.pointer_down()
+  tab.point_at(cell(9), box.width * 0.15, box.height * 0.3)
+  tab.pointer_up()
+  expect tab.name_of(cell(8)) == "Rim 2: bare"
+  expect notice(tab) == "That leaf is rooted, so it stays where it is."
+}
