@@ -1,5 +1,5 @@
-import test_tabs { css }
-import ./playing { cell, notice, open_calm, set_leaves, stack, supply }
+import test_tabs { BrowserTab, css }
+import ./playing { cell, notice, open_calm, open_saved, set_leaves, stack, supply }
 
 with test_tabs
 
@@ -55,4 +55,38 @@ test "a drop on a tall leaf doesn't go to the bare cell behind it" {
   tab.pointer_up()
   expect tab.name_of(cell(8)) == "Rim 2: bare"
   expect notice(tab) == "That leaf is rooted, so it stays where it is."
+}
+
+// Returns what a move did to these cells, or why it was refused, and takes it back.
+fn report_and_undo(tab: BrowserTab, numbers: [Int]) -> List<Text> {
+  done = numbers.map(number => tab.name_of(cell(number))) + [notice(tab)]
+  tab.press(if tab.is_enabled("Undo") { "ctrl+z" } else { "escape" })
+  done
+}
+
+// These are shares of a cell's width and height, just inside each of its corners.
+const corners = [(0.5, 0.08), (0.92, 0.29), (0.92, 0.71), (0.5, 0.92), (0.08, 0.71), (0.08, 0.29)]
+
+// Some of the corners are hidden by taller leaves, and those of the 5 in cell 6 hide a bare cell.
+test "a leaf that's dropped in any corner of a cell goes where a click there would put it" {
+  set_time_limit(120s)
+  tab = open_saved(:on_trail(4), [0, 0, 0, 0, 0, 0, 5])
+  loose: List<Int> = [1, 4, 6, 7, 8, 14]
+  number = each(loose)
+  leaf = if number < 7 { stack("Inner ring", 1) } else { stack("Rim", 2) }
+  (stage, box) = (tab.bounding_box(css(".stage")), tab.bounding_box(cell(number)))
+  for (across, down) in corners {
+    (x, y) = (box.x - stage.x + box.width * across, box.y - stage.y + box.height * down)
+    tab.click(leaf)
+    tab.point_at(css(".stage"), x, y)
+    tab.pointer_down()
+    tab.pointer_up()
+    clicked = report_and_undo(tab, loose)
+
+    tab.hover(leaf)
+    tab.pointer_down()
+    tab.point_at(css(".stage"), x, y)
+    tab.pointer_up()
+    expect report_and_undo(tab, loose) == clicked
+  }
 }
