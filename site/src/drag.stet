@@ -1,5 +1,6 @@
 // Dragging a leaf. One from the supply is placed, and one on the plant changes places with whatever
 // it's dropped on, or goes back to the supply if it's dropped off the plant.
+import browser
 import page
 import ./game
 import ./hand { Leaf }
@@ -55,7 +56,7 @@ pub fn finish(event: PointerEvent) {
   was_dragged = @position is not none
   cancel()
   if not was_dragged { return }
-  target = cell_near(event.client_x, event.client_y)
+  target = cell_under(event.client_x, event.client_y) else cell_near(event.client_x, event.client_y)
   if held.from is some(cell) {
     hand.move_leaf(cell, target)
   } else if target is some(cell) {
@@ -72,7 +73,13 @@ pub fn cancel() {
 // A click from the keyboard has no count, and never follows a drag.
 pub fn is_plain_click(event: PointerEvent) -> Bool { event.click_count == 0 or not @ended_in_drop }
 
-// Goes by the nearest cell, so that a drop on the wall between two leaves isn't a miss.
+// A tall leaf hides part of the cells behind it, so this asks which one a click would reach.
+fn cell_under(x: F64, y: F64) -> Cell? {
+  id = try document.element_from_point(x, y)?.id
+  game.rosette.cells().first_where(cell => id == "cell-{cell}")
+}
+
+// A drop on the wall between two leaves isn't a miss, and goes to the nearest.
 fn cell_near(x: F64, y: F64) -> Cell? {
   var nearest: Cell? = none, least = 0.8
   for cell in game.rosette.cells() {
