@@ -1,5 +1,5 @@
 import test_tabs
-import ./playing { cell, notice, open_calm, set_leaf, stack, supply }
+import ./playing { answer_to, cell, notice, open_calm, open_saved, set_leaf, stack, supply }
 
 with test_tabs
 
@@ -58,4 +58,12 @@ test "the frog takes back a wrong leaf, and then places the right one" {
   tab.click("Ask the frog")
   expect notice(tab) == "The frog puts a 4 at Rim 2."
   expect tab.name_of(cell(8)) == "Rim 2: height 4"
+}
+
+test "the frog's approval doesn't outlast the leaves that she approved" {
+  tab = open_saved(:on_trail(4), answer_to(:on_trail(4)))
+  tab.click("Ask the frog")
+  expect notice(tab) == "The frog wouldn't change a thing."
+  tab.click("Start over")
+  expect notice(tab) == ""
 }
