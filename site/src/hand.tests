@@ -1,5 +1,7 @@
-import test_tabs
-import ./playing { answer_to, cell, notice, open_calm, open_saved, set_leaf, stack, supply }
+import test_tabs { BrowserTab, wait }
+import ./playing {
+  answer_to, cell, notice, open_calm, open_saved, set_leaf, set_leaves, stack, supply,
+}
 
 with test_tabs
 
@@ -66,4 +68,42 @@ test "the frog's approval doesn't outlast the leaves that she approved" {
   expect notice(tab) == "The frog wouldn't change a thing."
   tab.click("Start over")
   expect notice(tab) == ""
+}
+
+// The ways to change the leaves without choosing one.
+type Change = undo | redo | start_over | other_tab
+
+// Each change has something to do here, and all but starting over use up the rim's only 2.
+fn open_midway() -> BrowserTab {
+  tab = open_calm("/?plant=4")
+  set_leaves(tab, [(7, 2), (7, 4), (8, 2)])
+  tab.click("Undo")
+  tab
+}
+
+fn make_change(tab: BrowserTab, change: Change) {
+  match change {
+    :undo => tab.press("ctrl+z")
+    :redo => tab.click("Redo")
+    :start_over => tab.click("Start over")
+    :other_tab => set_leaf(open_calm("/?plant=4"), 14, 2)
+  }
+
+  wait(1s)
+}
+
+test "a notice goes as soon as the leaves change, however they do" {
+  tab = open_midway()
+  tab.click(cell(8))
+  tab.press(each("r", "5"))
+  expect notice(tab) != ""
+  make_change(tab, each(Change.all))
+  expect notice(tab) == ""
+}
+
+test "a leaf stays in hand just as long as the supply has one" {
+  tab = open_midway()
+  tab.click(stack("Rim", 2))
+  make_change(tab, each(Change.all))
+  expect tab.is_visible("Now choose a cell for this 2.") == (supply(tab)[0] == "2×1")
 }
