@@ -22,7 +22,7 @@ var ended_in_drop = false
 pub live carried: Leaf? = if @position is none { none } else { @press?.leaf }
 
 pub fn start_from_supply(leaf: Leaf, event: PointerEvent) {
-  start(if game.attempt.spare(leaf.ring, leaf.height) > 0 { leaf } else { none }, none, event)
+  start(if hand.is_in_supply(leaf) { leaf } else { none }, none, event)
 }
 
 pub fn start_from_cell(cell: Cell, event: PointerEvent) {

@@ -2,6 +2,7 @@
 // order.
 import ./game
 import ./rules/advice
+import ./rules/attempt { Attempt }
 import ./rules/rosette { Cell, Ring, ring_of }
 import ./rules/routes { Height }
 import ./wording
@@ -15,17 +16,30 @@ var choice = Choice.nothing
 // Where the keyboard goes back to. Every rosette has a heart, so it starts there.
 pub var last_cell: Cell = 0
 
+// Undo or another tab can change the leaves, and a remark is only true of those it was made about.
+data Remark { text: Text, about: Attempt }
+
+var remark: Remark? = none
+
 // Why the last move couldn't be made, or what the frog did. It's usually empty.
-pub var notice = ""
+pub live notice: Text = if @remark is some(remark) and remark.about == game.attempt {
+  remark.text
+} else {
+  ""
+}
 
 pub live selected: Cell? = if @choice is :cell(cell) { cell } else { none }
-pub live held: Leaf? = if @choice is :leaf(leaf) { leaf } else { none }
+pub live held: Leaf? = if @choice is :leaf(leaf) and is_in_supply(leaf) { leaf } else { none }
 
 pub live can_take_back = @selected is some(cell) and game.is_movable(cell)
 
+pub fn is_in_supply(leaf: Leaf) -> Bool { game.attempt.spare(leaf.ring, leaf.height) > 0 }
+
+fn say(text: Str) { @remark = Remark { text, about: game.attempt } }
+
 pub fn let_go() {
   @choice = :nothing
-  @notice = ""
+  @remark = none
 }
 
 pub fn reset() {
@@ -36,7 +50,7 @@ pub fn reset() {
 pub fn select(cell: Cell) {
   @last_cell = cell
   @choice = :cell(cell)
-  @notice = ""
+  @remark = none
 }
 
 pub fn choose_cell(cell: Cell) {
@@ -46,24 +60,24 @@ pub fn choose_cell(cell: Cell) {
 pub fn choose_leaf(leaf: Leaf) {
   if @selected is some(cell) and ring_of(cell) == leaf.ring { return put(leaf, cell) }
   if @held == leaf { return let_go() }
-  if game.attempt.spare(leaf.ring, leaf.height) == 0 {
-    @notice = wording.refusal(:none_left)
+  if not is_in_supply(leaf) {
+    say(wording.refusal(:none_left))
     return
   }
 
   @choice = :leaf(leaf)
-  @notice = ""
+  @remark = none
 }
 
 // A move that's refused leaves the choice as it was, so that the player can try again.
 pub fn put(leaf: Leaf, cell: Cell) {
   if leaf.ring != ring_of(cell) {
-    @notice = wording.refusal(:different_rings)
+    say(wording.refusal(:different_rings))
     return
   }
 
   game.place(cell, leaf.height) catch reason {
-    @notice = wording.refusal(reason)
+    say(wording.refusal(reason))
     return
   }
 
@@ -80,7 +94,7 @@ pub fn type_height(height: Height) {
 
 pub fn ask_for_rain() {
   if not game.attempt.is_complete() {
-    @notice = "It can only rain once every cell has a leaf."
+    say("It can only rain once every cell has a leaf.")
     return
   }
 
@@ -90,14 +104,14 @@ pub fn ask_for_rain() {
 
 pub fn take_back() {
   cell = @selected else return
-  @notice = ""
-  game.lift(cell) catch reason { @notice = wording.refusal(reason) }
+  @remark = none
+  game.lift(cell) catch reason { say(wording.refusal(reason)) }
 }
 
 // With nowhere to go, the leaf goes back to the supply.
 pub fn move_leaf(from: Cell, to: Cell?) {
   (if to is some(cell) { game.swap(from, cell) } else { game.lift(from) }) catch reason {
-    @notice = wording.refusal(reason)
+    say(wording.refusal(reason))
   }
 }
 
@@ -116,5 +130,5 @@ pub fn ask_the_frog() {
     none => let_go()
   }
 
-  @notice = wording.advice(game.rosette, given)
+  say(wording.advice(game.rosette, given))
 }
