@@ -107,3 +107,12 @@ test "a leaf stays in hand just as long as the supply has one" {
   make_change(tab, each(Change.all))
   expect tab.is_visible("Now choose a cell for this 2.") == (supply(tab)[0] == "2×1")
 }
+
+const leaf_first = "Choose a leaf and a bare cell, or drag it there."
+
+test "the page doesn't ask for a leaf first while that would replace the frog's" {
+  tab = open_calm("/?plant=4")
+  expect tab.is_visible(leaf_first)
+  tab.click("Ask the frog")
+  expect not tab.is_visible(leaf_first)
+}
