@@ -1,4 +1,4 @@
-import test_tabs { BrowserTab, wait }
+import test_tabs { BrowserTab, css, wait }
 import ./playing {
   answer_to, cell, notice, open_calm, open_saved, set_leaf, set_leaves, stack, supply,
 }
@@ -115,4 +115,27 @@ test "the page doesn't ask for a leaf first while that would replace the frog's"
   expect tab.is_visible(leaf_first)
   tab.click("Ask the frog")
   expect not tab.is_visible(leaf_first)
+}
+
+test "whichever cell is selected, doing as the prompt says places a leaf and changes no other" {
+  tab = open_saved(:on_trail(4), [0, 0, 0, 0, 0, 0, 5, 4])
+  first: Int? = each(none, 0, 1, 6, 7, 8, 9)
+  if first is some(number) { tab.click(cell(number)) }
+  before = List.filled_by(19, number => tab.name_of(cell(number)))
+  prompt = tab.texts(css(".prompt")).join("")
+  var target = 14
+  if prompt == "Now choose a leaf from its ring." {
+    target = first else panic("a cell is selected")
+    tab.click(if target < 7 { stack("Inner ring", 1) } else { stack("Rim", 2) })
+  } else if prompt == leaf_first {
+    tab.click(stack("Rim", 2))
+    tab.click(cell(target))
+  } else {
+    expect prompt.ends_with("choose a bare cell.")
+    set_leaf(tab, target, 2)
+  }
+
+  cells = List.filled_by(19, number => number)
+  expect cells.filter(number => tab.name_of(cell(number)) != before[number]) == [target]
+  expect before[target].contains("bare")
 }
