@@ -15,11 +15,10 @@ pub view Supply() {
 fn prompt() -> Text {
   if hand.held is some(leaf) { return "Now choose a cell for this {leaf.height}." }
   if game.attempt.is_complete() { return "To swap two leaves, drag one onto the other." }
-  if hand.selected is some(cell) and game.attempt.leaves.get(cell) is some(none) {
-    return "Now choose a leaf from its ring."
-  }
-
-  "Choose a leaf and a bare cell, or drag it there."
+  cell = hand.selected else return "Choose a leaf and a bare cell, or drag it there."
+  if game.attempt.leaves[cell] is none { return "Now choose a leaf from its ring." }
+  if game.is_movable(cell) { return "Replace this leaf, or choose a bare cell." }
+  "This leaf is rooted, so choose a bare cell."
 }
 
 view RingSupply(ring: Ring) {
