@@ -67,3 +67,9 @@ test "the canvas marks the same tadpoles, dry cells and rooted leaves as the but
     == [4]
   expect color_in(tab, 7, -0.16, -0.02).r == 255 and color_in(tab, 18, -0.16, -0.02).r < 60
 }
+
+test "the plant shows in half of a phone's screen" {
+  tab = open_calm("/?plant=4")
+  tab.resize(390, 370)
+  expect tab.bounding_box(css("#board")).width >= 240.0
+}
