@@ -73,3 +73,19 @@ test "the plant shows in half of a phone's screen" {
   tab.resize(390, 370)
   expect tab.bounding_box(css("#board")).width >= 240.0
 }
+
+test "in any window from 320 by 240 up, the cells are large enough to press and none is cut off" {
+  set_time_limit(120s)
+  tab = open_calm("/?plant=14")
+  height = each(240, 370, 500, 900)
+  for width in [320, 390, 480, 568, 639, 640, 800, 801, 1400] {
+    tab.resize(width, height)
+    stage = tab.bounding_box(css(".stage"))
+    expect not tab.overflows_horizontally(css("html")) and stage.height <= F64(height)
+    for box in tab.bounding_boxes(css("#board button")) {
+      expect min(box.width, box.height) >= 30.0
+      expect stage.x <= box.x and box.x + box.width <= stage.x + stage.width
+      expect stage.y <= box.y and box.y + box.height <= stage.y + stage.height
+    }
+  }
+}
