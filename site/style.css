@@ -84,11 +84,11 @@ body { margin: 0; background: var(--bark); }
 .intro h2 { font-family: var(--font-heading); font-size: 1.75rem; line-height: 1.15; }
 .lesson { margin-top: 0.3rem; color: var(--faint); line-height: 1.45; }
 
-/* On a tall one the supply comes straight under the plant, and the lesson comes last. */
+/* On a tall or narrow one the supply comes straight under the plant, and the lesson comes last. */
 
-@media (max-width: 50rem) and (orientation: portrait) {
+@media (max-width: 50rem) and (orientation: portrait), (width < 40rem) {
   .game {
-    grid-template: "masthead" auto "stage" min(100vw, 58dvh) "panel" auto / 100%;
+    grid-template: "masthead" auto "stage" min(100vw, max(58dvh, 15rem)) "panel" auto / 100%;
     align-content: start;
     height: auto;
   }
