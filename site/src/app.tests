@@ -1,5 +1,5 @@
-import test_tabs { TestColor, css, open_blank_tab, open_tab, wait }
-import ./playing { cell, color_in, open_calm, stack, wait_for_paint }
+import test_tabs { BrowserTab, TestColor, css, open_blank_tab, open_tab, wait }
+import ./playing { cell, color_in, notice, open_calm, stack, wait_for_paint }
 
 with test_tabs
 
@@ -88,4 +88,18 @@ test "in any window from 320 by 240 up, the cells are large enough to press and 
       expect stage.y <= box.y and box.y + box.height <= stage.y + stage.height
     }
   }
+}
+
+fn is_in_window(tab: BrowserTab, target: Str, height: Int) -> Bool {
+  box = tab.bounding_box(target)
+  box.y >= 0.0 and box.y + box.height <= F64(height)
+}
+
+test "a refusal can be seen on a phone, without scrolling" {
+  tab = open_calm("/?plant=14")
+  tab.resize(375, 667)
+  tab.click(stack("Rim", 4))
+  tab.click(cell(1))
+  expect notice(tab) == "A leaf can only go in its own ring."
+  expect is_in_window(tab, css(".notice"), 667)
 }
