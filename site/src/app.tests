@@ -103,3 +103,31 @@ test "a refusal can be seen on a phone, without scrolling" {
   expect notice(tab) == "A leaf can only go in its own ring."
   expect is_in_window(tab, css(".notice"), 667)
 }
+
+// This plant has three rings of supply and a long lesson, and the frog's remark is the longest.
+test "in any window, a notice can be seen with the plant, and covers no cell or control" {
+  set_time_limit(120s)
+  (width, height) = each(
+    (320, 480),
+    (375, 667),
+    (390, 370),
+    (667, 375),
+    (844, 390),
+    (820, 1180),
+    (1280, 500),
+    (1280, 641),
+  )
+  tab = open_calm("/?plant=large-1")
+  tab.click(cell(12))
+  tab.press("1")
+  tab.click("Ask the frog")
+  tab.resize(width, height)
+  tab.focus("Plants")  // This scrolls back to the top.
+  expect notice(tab).starts_with("The frog takes back the leaf at Middle ring")
+  expect is_in_window(tab, css(".notice"), height)
+  shown = tab.bounding_box(css(".notice"))
+  for box in tab.bounding_boxes(css("button")) {
+    is_beside = box.x + box.width <= shown.x or shown.x + shown.width <= box.x
+    expect is_beside or box.y + box.height <= shown.y or shown.y + shown.height <= box.y
+  }
+}
