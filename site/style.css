@@ -43,6 +43,7 @@ body { margin: 0; background: var(--bark); }
 /* On a wide screen the plant fills the window, beside a panel. */
 
 .game {
+  position: relative;
   display: grid;
   grid-template: "stage masthead" auto "stage panel" minmax(0, 1fr) / 1fr 25rem;
   height: 100dvh;
@@ -91,6 +92,7 @@ body { margin: 0; background: var(--bark); }
     grid-template: "masthead" auto "stage" min(100vw, max(58dvh, 15rem)) "panel" auto / 100%;
     align-content: start;
     height: auto;
+    --room-under-stage: 0.5rem;
   }
 
   .panel { gap: 0.55rem; padding: 0.6rem 0.7rem 1.5rem; overflow: visible; }
@@ -103,6 +105,22 @@ body { margin: 0; background: var(--bark); }
 @media (max-height: 32rem) {
   .panel { padding-top: 0.5rem; }
   .intro { order: 1; }
+}
+
+/* Where the panel doesn't all fit, a notice goes on the foliage at the foot of the plant. */
+
+@media (max-width: 50rem) and (orientation: portrait), (width < 40rem), (max-height: 40rem) {
+  .game .notice:not(:empty) {
+    position: absolute;
+    grid-area: stage;
+    inset: auto 0 calc(-1 * var(--room-under-stage, 0rem));
+    padding: 0.1rem 0.7rem;
+    background: var(--night);
+    font-size: 0.8rem;
+    line-height: 1.2;
+    text-align: center;
+    pointer-events: none;
+  }
 }
 
 dialog { background: var(--bark); color: var(--cream); }
