@@ -1,6 +1,6 @@
-import test_tabs
+import test_tabs { BrowserTab }
 import ./playing { answer_to, cell, let_it_rain, open_calm, open_saved, set_leaves }
-import ./reading { labels }
+import ./reading { labels, verdicts }
 
 with test_tabs
 
@@ -62,13 +62,14 @@ test "a wild plant's clues can be read before any leaf is placed, down to a dept
 }
 
 // A 6 with a tadpole stands in front of a 1, in the third row from the bottom.
+fn open_tall_before_low() -> BrowserTab {
+  inside = [3, 1, 5, 3, 1, 4, 1, 2, 2, 1, 6, 2, 2, 1, 6, 5, 2, 3, 1]
+  open_saved(:wild(:large, 8), inside + [2, 6, 6, 6, 5, 5, 5, 6, 4, 5, 1, 1, 5, 4, 2, 5, 4, 4])
+}
+
 test "the mark on a tall leaf's clue doesn't hide the height of a low leaf behind it" {
   set_time_limit(120s)
-  inside = [3, 1, 5, 3, 1, 4, 1, 2, 2, 1, 6, 2, 2, 1, 6, 5, 2, 3, 1]
-  tab = open_saved(
-    :wild(:large, 8),
-    inside + [2, 6, 6, 6, 5, 5, 5, 6, 4, 5, 1, 1, 5, 4, 2, 5, 4, 4],
-  )
+  tab = open_tall_before_low()
   let_it_rain(tab)
   expect labels(tab, :large) == words("""
                 4!     2      6      6
@@ -78,5 +79,18 @@ test "the mark on a tall leaf's clue doesn't hide the height of a low leaf behin
          4!     5!    1/2    3/2     2      5!
             5!    6/2    1/1    2/1     6
                 1      1      5!     4!
+    """)
+}
+
+test "the height of a low leaf doesn't hide the mark on a tall leaf's clue in front of it" {
+  set_time_limit(120s)
+  tab = open_tall_before_low()
+  let_it_rain(tab)
+  expect verdicts(tab, :large).filter(word => word != "") == words("""
+    tick  cross
+    cross tick  cross
+    tick  tick  cross
+    cross cross
+    cross cross cross
     """)
 }

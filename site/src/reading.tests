@@ -1,6 +1,7 @@
 // Reads the labels on the canvas from its pixels, as a sighted player does.
+import math { tau }
 import test_tabs { BrowserTab, TestColor, css }
-import ./picture/layout { board_size, label_scale }
+import ./picture/layout { board_size, label_scale, verdict_at }
 import ./playing { cell, wait_for_paint }
 import ./rules/rosette { Rosette }
 
@@ -25,6 +26,9 @@ const cream = TestColor { r: 255, g: 248, b: 225, a: 255 }
 const dark_seed = TestColor { r: 34, g: 54, b: 44, a: 255 }
 const tadpole_tag = TestColor { r: 201, g: 243, b: 255, a: 255 }
 const dry_tag = TestColor { r: 246, g: 223, b: 168, a: 255 }
+const tick_green = TestColor { r: 23, g: 128, b: 61, a: 255 }
+const cross_red = TestColor { r: 217, g: 45, b: 32, a: 255 }
+const white = TestColor { r: 255, g: 255, b: 255, a: 255 }
 
 // Looks at the canvas in a label's own units, from the middle of a cell's button.
 data Lens { tab: BrowserTab, x: F64, y: F64, scale: F64 }
@@ -33,9 +37,26 @@ fn Lens.color(self, x: F64, y: F64) -> TestColor {
   @tab.color_at(css("#scene"), @x + x * @scale, @y + y * @scale)
 }
 
+fn Lens.circle(self, x: F64, y: F64, radius: F64) -> List<TestColor> {
+  List.filled_by(8, at => {
+    angle = F64(at) * tau / 8.0
+    @color(x + angle.cos() * radius, y + angle.sin() * radius)
+  })
+}
+
 // A word for each cell, in reading order. It's the height or a dot, then ! if the leaf is rooted,
 // and then a slash and the clue if there is one. A digit that can't be read is a question mark.
 pub fn labels(tab: BrowserTab, rosette: Rosette) -> List<Text> {
+  lenses(tab, rosette).map(lens => lens.label())
+}
+
+// The verdict on each cell, in reading order: "tick", "cross", or nothing. It's a question mark if
+// it's partly hidden, or if its shape and its color disagree.
+pub fn verdicts(tab: BrowserTab, rosette: Rosette) -> List<Text> {
+  lenses(tab, rosette).map(lens => lens.verdict())
+}
+
+fn lenses(tab: BrowserTab, rosette: Rosette) -> List<Lens> {
   tab.resize(1200, 800, pixel_ratio: 2.0)  // Sharper pixels make for a surer reading.
   wait_for_paint()
   canvas = tab.bounding_box(css("#scene"))
@@ -43,8 +64,21 @@ pub fn labels(tab: BrowserTab, rosette: Rosette) -> List<Text> {
   rosette.reading_order().map(number => {
     box = tab.bounding_box(cell(number))
     (x, y) = (box.x - canvas.x + box.width / 2.0, box.y - canvas.y + box.height / 2.0)
-    Lens { tab, x, y, scale }.label()
+    Lens { tab, x, y, scale }
   })
+}
+
+fn Lens.verdict(self) -> Text {
+  (x, y) = (verdict_at.x, verdict_at.y)
+  edge = @circle(x, y, 15.5)
+  if not edge.has(tick_green) and not edge.has(cross_red) { return "" }
+  strokes = [(-5.0, -5.0), (6.0, 6.0), (-5.0, 5.0), (6.0, -4.5)]
+    .map(((across, down)) => @color(x + across, y + down) == white)
+  if edge.all(color => color == tick_green) and strokes == [false, false, true, true] {
+    return "tick"
+  }
+
+  if edge.all(color => color == cross_red) and strokes.all(it => it) { "cross" } else { "?" }
 }
 
 fn Lens.label(self) -> Text {

@@ -1,7 +1,7 @@
 // The figures on the cells: each leaf's height, and each clue.
 import browser
 import ./colors { cream, deep_blue, ink, sand }
-import ./layout { Point }
+import ./layout { Point, verdict_at }
 import ./shapes { Pen, fill_oval, stroke_with, write }
 import ./tadpoles
 import ../rules/routes { Height }
@@ -66,7 +66,7 @@ fn paint_tadpole_clue(pen: Pen, depth: Int, seconds: F64) {
 
 // A tick or a cross, on the corner of the clue's tag.
 fn paint_verdict(pen: Pen, is_met: Bool) {
-  (x, y) = (55.0, tag_y - 22.0)
+  Point { x, y } = verdict_at
   fill_oval(pen, x, y, 19.0, 19.0, if is_met { "#17803d" } else { "#d92d20" })
   stroke_with(pen, cream, 3.0)
   pen.begin_path()
