@@ -1,6 +1,11 @@
 import test_tabs { BrowserTab }
 import ./playing { answer_to, cell, let_it_rain, open_calm, open_saved, set_leaves }
-import ./reading { labels, verdicts }
+import ./reading { are_heights_whole, labels, verdicts }
+import ./rules/plants { Plant }
+import ./rules/puzzle { Puzzle, all_grown }
+import ./rules/rosette { spot_of }
+import ./rules/routes { Height }
+import ./rules/water
 
 with test_tabs
 
@@ -93,4 +98,36 @@ test "the height of a low leaf doesn't hide the mark on a tall leaf's clue in fr
     cross cross
     cross cross cross
     """)
+}
+
+// Each ring's tallest loose leaves go in every other row, so that they stand before its lowest.
+fn ridged(puzzle: Puzzle, parity: Int) -> List<Height> {
+  var heights = puzzle.answer
+  for ring in 1..=puzzle.rosette.rim {
+    loose = puzzle.rosette.cells_of(ring).filter(number => not puzzle.is_rooted[number])
+    for at, number in loose.sorted_by(number => spot_of(number).row.floor_mod(2) == parity) {
+      heights[number] = puzzle.supply(ring)[at]
+    }
+  }
+
+  heights
+}
+
+test "however tall and low leaves are mixed, every height and every verdict shows whole" {
+  set_time_limit(120s)
+  plant = each(Plant.on_trail(1), Plant.on_trail(7), Plant.on_trail(14), Plant.wild(:large, 8))
+  puzzle = plant.puzzle()
+  heights = ridged(puzzle, each(0, 1))
+  depths = water.depths(puzzle.rosette, all_grown(heights))
+  tab = open_saved(plant, heights.map(height => Int(height)))
+  let_it_rain(tab)
+  tab.click(cell(0))  // A plant that's raised shows its labels only while a cell is chosen.
+  expect are_heights_whole(tab, puzzle.rosette).all(is_whole => is_whole)
+  seen = verdicts(tab, puzzle.rosette)
+  for at, number in puzzle.rosette.reading_order() {
+    expect seen[at] == match puzzle.clues[number] {
+      none => ""
+      some(wanted) => if wanted == depths[number] { "tick" } else { "cross" }
+    }
+  }
 }

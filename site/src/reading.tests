@@ -56,6 +56,14 @@ pub fn verdicts(tab: BrowserTab, rosette: Rosette) -> List<Text> {
   lenses(tab, rosette).map(lens => lens.verdict())
 }
 
+// Whether the disk that each height is written on shows all the way round, in reading order.
+pub fn are_heights_whole(tab: BrowserTab, rosette: Rosette) -> List<Bool> {
+  lenses(tab, rosette).map(lens => {
+    edge = if lens.tag() is none { lens.circle(0.0, -4.0, 29.0) } else { lens.circle(0.0, 20.0, 21.5) }
+    edge.all(color => color == cream) or edge.all(color => color == dark_seed)
+  })
+}
+
 fn lenses(tab: BrowserTab, rosette: Rosette) -> List<Lens> {
   tab.resize(1200, 800, pixel_ratio: 2.0)  // Sharper pixels make for a surer reading.
   wait_for_paint()
@@ -81,14 +89,14 @@ fn Lens.verdict(self) -> Text {
   if edge.all(color => color == cross_red) and strokes.all(it => it) { "cross" } else { "?" }
 }
 
-fn Lens.label(self) -> Text {
-  tag = @color(6.0, -49.5)
-  if tag == dry_tag { return "{@height(20.0, 36.0)}/dry" }
-  if tag == tadpole_tag {
-    return "{@height(20.0, 36.0)}/{@digit(28.0, -31.0, 40.0, tag)}"
-  }
+fn Lens.tag(self) -> TestColor? {
+  color = @color(6.0, -49.5)
+  if color == dry_tag or color == tadpole_tag { color } else { none }
+}
 
-  @height(-4.0, 48.0)
+fn Lens.label(self) -> Text {
+  tag = @tag() else return @height(-4.0, 48.0)
+  "{@height(20.0, 36.0)}/{if tag == dry_tag { "dry" } else { @digit(28.0, -31.0, 40.0, tag) }}"
 }
 
 fn Lens.height(self, y: F64, size: F64) -> Text {
