@@ -2,6 +2,7 @@ import test_tabs { css, wait }
 import ./playing {
   answer, cell, cells_painted_wet, color_in, leaky, let_it_rain, open_calm, set_leaf, set_leaves,
 }
+import ./reading { verdicts }
 
 with test_tabs
 
@@ -33,8 +34,7 @@ test "the rain fills a wrong attempt too, and marks the clues that it misses" {
   tab.click("Close the hint")  // It shades the cells that are off its route.
   expect cells_painted_wet(tab) == [1]
   expect tab.texts(css(".verdict")) == ["The rain missed 2 of 3 clues."]
-  is_crossed = [0, 1, 4].map(number => color_in(tab, number, 0.39, -0.3).r > 180)
-  expect is_crossed == [true, true, false]
+  expect verdicts(tab, :medium).filter(word => word != "") == ["cross", "cross", "tick"]
 }
 
 test "changing a leaf while it rains stops the rain, and no verdict follows" {

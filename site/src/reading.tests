@@ -59,7 +59,12 @@ pub fn verdicts(tab: BrowserTab, rosette: Rosette) -> List<Text> {
 // Whether the disk that each height is written on shows all the way round, in reading order.
 pub fn are_heights_whole(tab: BrowserTab, rosette: Rosette) -> List<Bool> {
   lenses(tab, rosette).map(lens => {
-    edge = if lens.tag() is none { lens.circle(0.0, -4.0, 29.0) } else { lens.circle(0.0, 20.0, 21.5) }
+    edge = if lens.tag() is none {
+      lens.circle(0.0, -4.0, 29.0)
+    } else {
+      lens.circle(0.0, 20.0, 21.5)
+    }
+
     edge.all(color => color == cream) or edge.all(color => color == dark_seed)
   })
 }
@@ -80,8 +85,9 @@ fn Lens.verdict(self) -> Text {
   (x, y) = (verdict_at.x, verdict_at.y)
   edge = @circle(x, y, 15.5)
   if not edge.has(tick_green) and not edge.has(cross_red) { return "" }
-  strokes = [(-5.0, -5.0), (6.0, 6.0), (-5.0, 5.0), (6.0, -4.5)]
-    .map(((across, down)) => @color(x + across, y + down) == white)
+  strokes = [(-5.0, -5.0), (6.0, 6.0), (-5.0, 5.0), (6.0, -4.5)].map(
+    ((across, down)) => @color(x + across, y + down) == white
+  )
   if edge.all(color => color == tick_green) and strokes == [false, false, true, true] {
     return "tick"
   }

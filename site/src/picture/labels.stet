@@ -8,37 +8,26 @@ import ../rules/routes { Height }
 
 pub data Label { at: Point, height: Height?, is_rooted: Bool, clue: Int?, is_met: Bool? }
 
-// A cell that has a clue shows it above the height. The heights go on last, since the verdict on a
-// tall leaf's clue can reach the middle of a low leaf behind it. The sizes here suit a cell whose
-// radius is 100.
+// A cell that has a clue shows it above the height. The sizes here suit a cell whose radius is 100.
 pub fn paint(pen: Pen, labels: [Label], scale: F64, seconds: F64) {
   for cell, label in labels {
-    depth = label.clue else continue
-    move_onto(pen, label, scale)
-    if depth == 0 {
-      paint_dry_mark(pen)
-    } else {
-      paint_tadpole_clue(pen, depth, seconds + F64(cell))
+    pen.save()
+    pen.translate(label.at.x, label.at.y)
+    pen.scale(scale, scale)
+    match label.clue {
+      none => {}
+      some(0) => paint_dry_mark(pen)
+      some(depth) => paint_tadpole_clue(pen, depth, seconds + F64(cell))
     }
 
     if label.is_met is some(is_met) { paint_verdict(pen, is_met) }
+    if label.height is some(height) {
+      (y, size) = if label.clue is none { (-4.0, 56.0) } else { (20.0, 42.0) }
+      paint_height(pen, height, label.is_rooted, y, size)
+    }
+
     pen.restore()
   }
-
-  for label in labels {
-    height = label.height else continue
-    move_onto(pen, label, scale)
-    (y, size) = if label.clue is none { (-4.0, 56.0) } else { (20.0, 42.0) }
-    paint_height(pen, height, label.is_rooted, y, size)
-    pen.restore()
-  }
-}
-
-// `pen.restore()` undoes this.
-fn move_onto(pen: Pen, label: Label, scale: F64) {
-  pen.save()
-  pen.translate(label.at.x, label.at.y)
-  pen.scale(scale, scale)
 }
 
 // A rooted leaf's height is on a dark seed, and a placed leaf's is on a pale one.
@@ -64,7 +53,7 @@ fn paint_tadpole_clue(pen: Pen, depth: Int, seconds: F64) {
   write(pen, "{depth}", 28.0, tag_y, 40.0, deep_blue)
 }
 
-// A tick or a cross, on the corner of the clue's tag.
+// A tick or a cross, on top of the clue's tag.
 fn paint_verdict(pen: Pen, is_met: Bool) {
   Point { x, y } = verdict_at
   fill_oval(pen, x, y, 19.0, 19.0, if is_met { "#17803d" } else { "#d92d20" })

@@ -27,8 +27,9 @@ pub table cell_radius(rosette: Rosette) -> F64 {
 // The cells of a large rosette are small, so their labels take up more of them.
 pub fn label_scale(rosette: Rosette) -> F64 { max(cell_radius(rosette), 86.0) / 100.0 }
 
-// Where a clue's tick or cross goes, from the middle of its cell and before that scaling.
-pub const verdict_at = Point { x: 55.0, y: -53.0 }
+// Where a clue's tick or cross goes, from the middle of its cell and before that scaling. It's
+// straight above the tag, which is between the labels of the two cells behind, at any height.
+pub const verdict_at = Point { x: 0.0, y: -72.0 }
 
 // How far up the picture one step of height goes.
 pub fn rise(rosette: Rosette) -> F64 { cell_radius(rosette) * 0.095 }
