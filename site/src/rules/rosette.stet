@@ -45,6 +45,33 @@ pub fn touches(a: Cell, b: Cell) -> Bool { distance(a, b) == 1 }
 claim every cell: Cell { ring_of(cell) == distance(0, cell) }
 claim every cell in 1..37 { touches(cell - 1, cell) }
 
+// The cells are the spots of a hexagonal grid that are within three steps of the heart, once each.
+claim every a: Cell, b: Cell { (spot_of(a) == spot_of(b)) == (a == b) }
+
+claim every row in -3..4 {
+  every column in -6..7 {
+    (any cell: Cell { spots[cell] == (column, row) })
+      == ((column + row) % 2 == 0 and column.abs() + row.abs() <= 6)
+  }
+}
+
+// A cell touches those beside it in its row, and those half a cell away in the next rows.
+claim every a: Cell, b: Cell {
+  touches(a, b)
+    == (((spots[a].0 - spots[b].0).abs(), (spots[a].1 - spots[b].1).abs()) is (2, 0) | (1, 1))
+}
+
+// A rosette is made of whole rings, and its rim is the cells that lack one of their six neighbors.
+claim every rosette: Rosette, cell: Cell {
+  (cell < rosette.cell_count) == (ring_of(cell) <= rosette.rim)
+}
+
+const is_rim_the_edge: Bool = Rosette.all.all(rosette => {
+  rosette.cells().all(cell => rosette.is_on_rim(cell) == (rosette.neighbors(cell).size < 6))
+})
+
+claim is_rim_the_edge
+
 pub fn Rosette.is_on_rim(self, cell: Cell) -> Bool { ring_of(cell) == @rim }
 
 pub fn Rosette.cells(self) -> List<Cell> { List.filled_by(@cell_count, cell => Cell(cell)) }
