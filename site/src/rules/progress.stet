@@ -2,8 +2,10 @@
 import json { Json }
 import ./attempt { Attempt }
 import ./plants { Plant, whole_trail }
-import ./puzzle { Puzzle }
+import ./puzzle { Puzzle, all_grown }
+import ./rosette { ring_of }
 import ./routes { Height }
+import ./tally { changes_by_one, fewer_leaves_count_less, tally }
 
 // A height of 0 is a bare cell. A plant stays raised once the rain has met all its clues.
 pub data SavedPlant { heights: List<Int> = [], is_raised: Bool = false }
@@ -13,11 +15,22 @@ pub data Progress { plants: Map<Text, SavedPlant> = Map() }
 pub Progress is Json
 
 pub fn Progress.keep(edit self, plant: Plant, attempt: Attempt) {
+  claim @holds(plant, attempt)
+  claim @is_raised(plant) == old @is_raised(plant)
+  claim agrees_elsewhere(self, old self, plant)
+
   @plants.get_or_insert(plant.name(), SavedPlant {}).heights =
     attempt.leaves.map(leaf => Int(leaf else 0))
 }
 
 pub fn Progress.mark_raised(edit self, plant: Plant) {
+  claim @is_raised(plant)
+  claim if (old @plants).get(plant.name()) is some(saved) {
+    @plants.get(plant.name())?.heights == saved.heights
+  }
+
+  claim agrees_elsewhere(self, old self, plant)
+
   @plants.get_or_insert(plant.name(), SavedPlant {}).is_raised = true
 }
 
@@ -35,12 +48,51 @@ pub fn Progress.next_on_trail(self) -> Plant? {
 pub fn Progress.resume(self, plant: Plant, take puzzle: Puzzle) -> Attempt {
   claim identical(result.puzzle, old puzzle)
 
+  // An attempt that was kept comes back with every leaf where it was.
+  claim every kept: Attempt {
+    if identical(kept.puzzle, old puzzle) and @holds(plant, kept) { result.leaves == kept.leaves }
+  }
+
   var attempt = Attempt(puzzle)
   saved = @plants.get(plant.name()) else return attempt
-  for cell in attempt.puzzle.rosette.cells() {
+  for cell in 0..attempt.puzzle.rosette.cell_count {
+    invariant identical(attempt.puzzle, old puzzle)
+    invariant every kept: Attempt {
+      if identical(kept.puzzle, old puzzle) and @holds(plant, kept) {
+        every other, leaf in attempt.leaves {
+          leaf
+            == if other < cell or kept.puzzle.is_rooted[other] { kept.leaves[other] } else { none }
+        }
+      }
+    }
+
     height = Height.of(saved.heights.get(cell) else 0) else continue
+    prove every kept: Attempt {
+      if identical(kept.puzzle, old puzzle) and @holds(plant, kept) {
+        attempt.leaves[cell] == height
+          or tally(attempt.leaves, ring_of(cell), height)
+            < tally(all_grown(attempt.puzzle.answer), ring_of(cell), height)
+      }
+    } by {
+      fewer_leaves_count_less(attempt.leaves.with_item_at(cell, height), kept.leaves)
+      changes_by_one(attempt.leaves, cell, height)
+    }
+
     attempt.place(cell, height) catch _ { continue }
   }
 
   attempt
+}
+
+spec fn Progress.holds(self, plant: Plant, attempt: Attempt) -> Bool {
+  @plants.get(plant.name()) is some(saved)
+    and saved.heights.size == attempt.leaves.size
+    and every cell, leaf in attempt.leaves { saved.heights[cell] == (leaf else 0) }
+}
+
+// What's saved under any other name is the same in both.
+spec fn agrees_elsewhere(a: Progress, b: Progress, plant: Plant) -> Bool {
+  every name: Text {
+    name == plant.name() or a.plants.get(name) == b.plants.get(name)
+  }
 }
