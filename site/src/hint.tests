@@ -1,6 +1,6 @@
 import test_tabs { BrowserTab, css }
 import ./playing {
-  cell, color_in, leaky, let_it_rain, open_calm, set_leaf, set_leaves, wait_for_paint,
+  answer, cell, color_in, leaky, let_it_rain, open_calm, set_leaf, set_leaves, wait_for_paint,
 }
 
 with test_tabs
@@ -91,4 +91,22 @@ test "rain that misses a clue shows the leak, and rain that meets them all shows
   set_leaves(tab, [(14, 2), (8, 4)])
   let_it_rain(tab)
   expect heading(tab).is_empty()
+}
+
+test "once every cell has a leaf, a hint's verdict is final" {
+  tab = open_calm("/?plant=4")
+  set_leaves(tab, answer)
+  tab.click(cell(1))
+  tab.click("Hint")
+  expect heading(tab) == ["Just right", "Inner ring 1"]
+  expect explanation(tab)
+    == "This tadpole needs the water to stand at 3, and its lowest escape is at 3."
+
+  // These put the rim's only 2 behind a 5, so there's no way out below 4.
+  tab.drag(cell(14), cell(8))
+  tab.drag(cell(1), cell(6))
+  tab.click(cell(0))
+  expect heading(tab) == ["Too deep", "Heart"]
+  tab.click(cell(4))
+  expect heading(tab) == ["Under water", "Inner ring 4"]
 }

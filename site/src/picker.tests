@@ -1,5 +1,7 @@
 import test_tabs { css }
-import ./playing { answer, cell, let_it_rain, open_calm, set_leaf, set_leaves, supply }
+import ./playing {
+  answer, answer_to, cell, leaky, let_it_rain, open_calm, open_saved, set_leaf, set_leaves, supply,
+}
 import ./rules/attempt { Attempt }
 import ./rules/puzzle { from_picture }
 import ./rules/record
@@ -91,4 +93,24 @@ test "a wild plant that an earlier version saved as raised is still raised" {
   )
   tab.visit("/?plant=medium-7")
   expect tab.is_visible("Every pool is just right")
+}
+
+test "rain that misses a clue doesn't raise the plant" {
+  tab = open_calm("/?plant=4")
+  set_leaves(tab, leaky)
+  let_it_rain(tab)
+  expect tab.is_visible("The rain missed 2 of 3 clues.")
+  tab.click("Plants")
+  expect tab.is_visible("0 of 15 raised")
+}
+
+test "a plant's picture in the picker gives away no loose leaf until it's raised" {
+  tab = open_saved(:on_trail(4), answer_to(:on_trail(4)))
+  (bare, wet) = (css("[aria-current] path.bare"), css("[aria-current] path.wet"))
+  tab.click("Plants")
+  expect tab.count(bare) == 6 and tab.count(wet) == 0
+  tab.click("Close")
+  let_it_rain(tab)
+  tab.click("Plants")
+  expect tab.count(bare) == 0 and tab.count(wet) == 2
 }
