@@ -9,6 +9,16 @@ It's a web page written in Stet, whose pages are experimental. It has only been 
     stet prove          # proves the claims
     stet release        # writes the site to site/dist
 
+## Open questions
+
+The brief doesn't settle these. Each says what the page does today.
+
+- **Should a pool show every way out?** Where several are equally low, a stream takes only the shortest from each wet cell. So the first plant has three leaves of 3, and one stream.
+- **Should a stream stand out in water that's 1 deep?** It has that water's color, so only its white flecks show there. An outline would show it, and let the tests read it.
+- **Should the picker list unfinished wild plants?** Their leaves are saved, but only their address leads back to them.
+- **Should the arrow keys carry a leaf that's in hand?** They put it down and choose a cell, so with keys the cell comes first.
+- **Should Hint scroll to its words on a phone?** They're under the buttons, and may be off the screen. Scrolling to them would hide part of the plant, where the arrow is.
+
 ## How to play
 
 - Choose a leaf and a cell in either order, or drag. Drag one leaf onto another to swap them, or off the plant to take it back. The arrow keys and 1 to 6 work too.
@@ -23,6 +33,7 @@ Your leaves are saved in the browser. The address names the plant, so you can se
 
 These are proved for every plant and every arrangement. The claims are in site/src/rules, where routes.stet and answers.stet define their terms. They stop at the rules: no claim says what the page draws, or that it passes the rules the right plant.
 
+- **The plant is a hexagon.** Its cells are those of a hexagonal grid, in whole rings, and two touch just when they share a side. The rim is the cells that have fewer than six neighbors.
 - **A cell's level is the lowest barrier on any route out, and its depth is that level minus its height.** A route is a chain of touching cells that ends on the rim, and its barrier is its tallest leaf. The search for it always ends.
 - **Each ring uses exactly its supply.** No ring ever has more leaves of a height than it was given, and a complete attempt has none to spare. A rooted leaf never moves. A move is refused only if it would break one of these rules or swap leaves between rings, and it then changes nothing.
 - **The stacks on offer are that same supply.** A ring has one stack for each height that it was given, and its count is the number given less the number placed. The heart has no stack, and is always rooted.
@@ -31,19 +42,21 @@ These are proved for every plant and every arrangement. The claims are in site/s
 - **An attempt counts as solved just when it's complete and meets every clue.**
 - **Every plant has just one answer.** Every puzzle has an arrangement that meets its clues. The solver never crosses out a height that any such arrangement has, so a puzzle that it finishes has no other. The nursery is proved to keep that true for every seed, though not to finish. For the trail, the build runs the solver on each plant, and `stet prove` fails unless it finishes them all.
 - **The frog is right.** On a plant with one answer, a leaf that she takes back doesn't belong in that cell, and one that she places does. Her move is never one that's refused, and she has none just when the attempt is solved.
+- **Saving loses nothing.** An attempt that's kept is resumed with every leaf where it was. Keeping it leaves a raised plant raised, raising a plant leaves its leaves alone, and neither changes what's saved under another name. Getting that into the browser's storage and back is only tested.
 
 ## What's only tested
 
-- That the table of cells makes a hexagon, with six neighbors for each cell inside the rim. The proofs take their routes from that table.
 - That a wild plant gets grown at all, has tadpoles and leaves to place, and can be finished by the solver, which never guesses. A separate search also counts the answers of the whole trail and of 77 wild plants, and finds one each.
 - That a name goes on leading to the same plant. rules/record.txt has the whole trail and 65 wild plants, four of which are also grown by the page itself. A change that spared all of those wouldn't be noticed.
 - That a route never visits a cell twice, and never climbs out of a lower pool that it crosses.
-- All that the page does and shows: drawing the stacks, the hints' words, dragging, keys, undo and saving.
+- All that the page does and shows: drawing the stacks, the words of hints, prompts and notices, dragging, keys, undo, when it saves, and that only a right answer raises a plant.
+- That the plant is large enough to play in windows from 320 by 240 up, and that a notice is in view with it, in eight sizes of window.
 - What's on the canvas, which the tests read back from its pixels for a few plants:
   - every height and every tadpole's depth, by the shapes of the digits, on all three sizes of plant;
   - every step of a hint's arrow, on routes of up to eleven cells, and that it takes no other step;
   - the streams in the same way, except in water that's 1 deep, which has their color;
-  - pools, leaves, tags, and the colors of ticks and crosses.
+  - every tick and cross, by its shape and color, and that no mark or height is partly hidden;
+  - pools, leaves and tags.
 
 The reader of digits has been tried with DejaVu Sans and Liberation Sans. If your system's font gives question marks, adjust the specimens in reading.tests.
 
@@ -54,8 +67,9 @@ The frog's picture, the arrow's head, the word "dry" and the falling rain have o
 - The brief doesn't say what a hint means while some cells are bare. Here a route crosses only leaves that are in place, so a leak is certain, while "right" and "too deep" are marked "so far".
 - Heights run from 1 to 6. The heart is always rooted, since a ring of one leaves nothing to decide.
 - A wild plant is named by its seed, so changing nursery.stet, deduction.stet or the choice among equal routes changes what old links lead to. So would a change to Stet's `random`. The record is there to catch that, so don't rewrite it to make a test pass.
-- Heights are painted over everything else on the plant. So where a tall leaf stands in front of a low one, part of its clue's tick or cross may be covered.
-- The page uses Stet's look, icons, dialog, tooltips, shortcuts and undo. It leaves out extra/sortable, which reorders a list, since leaves are dropped on fixed cells of a canvas. It leaves out toasts, since a refusal belongs beside the supply, where it doesn't cover the plant.
+- A leaf that's dropped goes to the cell that a click there would choose. On a wall, or just outside the rim, it goes to the nearest.
+- A notice shows only while the plant has the leaves that it was about. It's under the buttons, or in a small window at the foot of the plant.
+- The page uses Stet's look, icons, dialog, tooltips, shortcuts and undo. It leaves out extra/sortable, which reorders a list, since leaves are dropped on fixed cells of a canvas. It leaves out toasts, since a refusal belongs where it covers neither a cell nor the supply.
 
 ## The code
 

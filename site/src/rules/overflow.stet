@@ -3,8 +3,8 @@ import ./rosette { Cell, Rosette }
 import ./routes { Height, is_level, is_open_at, is_way_out }
 import ./water
 
-// A route for each pool, and each dry cell that it overflows onto. It starts in the pool, next to
-// that cell.
+// A route for each pool, and each dry cell that its cells' lowest escapes leave it by. It starts in
+// the pool, next to that cell. Another way out that's just as low may get none.
 pub fn overflows(rosette: Rosette, leaves: [Height?]) -> List<List<Cell>> {
   require leaves.size == rosette.cell_count and leaves.all(leaf => leaf is not none)
   claim every route in result { is_overflow(rosette, leaves, route) }
