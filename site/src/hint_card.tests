@@ -1,0 +1,69 @@
+import test_tabs { BoundingBox, BrowserTab, css }
+import ./playing { leaky, let_it_rain, open_calm, set_leaves }
+
+with test_tabs
+
+// A tab, and the part of its page that shows without any more scrolling.
+data Screen { tab: BrowserTab, window: BoundingBox }
+
+fn Screen.new(tab: BrowserTab, size: (Int, Int)) -> Screen {
+  tab.resize(size.0, size.1)
+  Screen { tab, window: BoundingBox { x: 0.0, y: 0.0, width: F64(size.0), height: F64(size.1) } }
+}
+
+fn is_within(inner: BoundingBox, outer: BoundingBox) -> Bool {
+  outer.x <= inner.x
+    and inner.x + inner.width <= outer.x + outer.width
+    and outer.y <= inner.y
+    and inner.y + inner.height <= outer.y + outer.height
+}
+
+// Beside the plant the panel scrolls by itself, and hides what's outside its own box.
+fn Screen.shows_in_panel(self, box: BoundingBox) -> Bool {
+  is_within(box, @window) and is_within(box, @tab.bounding_box(css(".panel")))
+}
+
+// The hint's title and its sentence, leaving out either unless it's wholly in view.
+fn Screen.words(self) -> List<Text> {
+  [css(".hint h3"), css(".hint p")]
+    .filter(part => @shows_in_panel(@tab.bounding_box(part)))
+    .flat_map(part => @tab.texts(part))
+}
+
+fn Screen.cell_count(self) -> Int {
+  @tab.bounding_boxes(css("#board button")).count(box => is_within(box, @window))
+}
+
+fn Screen.way_to_next_hint(self) -> Text? {
+  ways = [css("button", text: "Next hint"), css("button[aria-label$='next hint']")]
+  ways.first_where(way => @tab.is_visible(way) and @shows_in_panel(@tab.bounding_box(way)))
+}
+
+test "a hint that has nothing to trace can be read on a phone" {
+  screen = Screen(open_calm("/?plant=9"), (375, 667))
+  screen.tab.click("Hint")
+  expect screen.words()
+    == ["Nothing to trace yet", "Give this cell a leaf, and a hint can follow its water out."]
+  expect screen.cell_count() == 19
+}
+
+test "a large plant's hint can be read on a phone, whichever way up it's held" {
+  screen = Screen(open_calm("/?plant=15"), each((667, 375), (390, 750), (320, 480)))
+  screen.tab.click("Hint")
+  expect screen.words() == [
+    "Under water so far",
+    "To stay dry, this leaf needs a way out at 4, but its lowest escape so far is at 6.",
+  ]
+  expect screen.cell_count() == 37 and screen.way_to_next_hint() is not none
+}
+
+test "after a wrong rain on a phone, each leak's hint can be read" {
+  screen = Screen(open_calm("/?plant=4"), (375, 667))
+  leak: List<Text> = ["A leak", "This tadpole needs the water to stand at 3, but it escapes at 2."]
+  set_leaves(screen.tab, leaky)
+  let_it_rain(screen.tab)
+  expect screen.words() == leak and screen.cell_count() == 19
+  screen.tab.click(screen.way_to_next_hint() else panic("no way to the next hint is in view"))
+  expect screen.tab.texts(css(".hint small")) == ["Heart"]
+  expect screen.words() == leak and screen.cell_count() == 19
+}
