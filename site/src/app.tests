@@ -1,5 +1,5 @@
 import test_tabs { BrowserTab, TestColor, css, open_blank_tab, open_tab, wait }
-import ./playing { cell, color_in, notice, open_calm, stack, wait_for_paint }
+import ./playing { cell, color_in, notice, open_calm, stack, wait_for_paint, window_sizes }
 
 with test_tabs
 
@@ -107,16 +107,7 @@ test "a refusal can be seen on a phone, without scrolling" {
 // This plant has three rings of supply and a long lesson, and the frog's remark is the longest.
 test "in any window, a notice can be seen with the plant, and covers no cell or control" {
   set_time_limit(120s)
-  (width, height) = each(
-    (320, 480),
-    (375, 667),
-    (390, 370),
-    (667, 375),
-    (844, 390),
-    (820, 1180),
-    (1280, 500),
-    (1280, 641),
-  )
+  (width, height) = each(window_sizes)
   tab = open_calm("/?plant=large-1")
   tab.click(cell(12))
   tab.press("1")

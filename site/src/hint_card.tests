@@ -1,5 +1,8 @@
-import test_tabs { BoundingBox, BrowserTab, css }
-import ./playing { leaky, let_it_rain, open_calm, set_leaves }
+import test_tabs { BoundingBox, BrowserTab, css, wait }
+import ./playing {
+  cell, leaky, let_it_rain, notice, open_calm, open_saved, set_leaves, window_sizes,
+}
+import ./rules/plants { Plant }
 
 with test_tabs
 
@@ -66,4 +69,62 @@ test "after a wrong rain on a phone, each leak's hint can be read" {
   screen.tab.click(screen.way_to_next_hint() else panic("no way to the next hint is in view"))
   expect screen.tab.texts(css(".hint small")) == ["Heart"]
   expect screen.words() == leak and screen.cell_count() == 19
+}
+
+// Each ring's loose leaves go round it from the lowest, which is complete but wrong.
+fn open_in_rising_order(plant: Plant) -> BrowserTab {
+  puzzle = plant.puzzle()
+  var heights = List.filled(puzzle.rosette.cell_count, 0)
+  for ring in 1..=puzzle.rosette.rim {
+    loose = puzzle.rosette.cells_of(ring).filter(number => not puzzle.is_rooted[number])
+    for at, number in loose { heights[number] = puzzle.supply(ring)[at] }
+  }
+
+  open_saved(plant, heights)
+}
+
+fn Screen.scroll_to_the_end(self) { @tab.scroll_by(css(".legend"), 0.0, 2000.0) }
+
+fn Screen.expect_readable_hint(self) {
+  expect @words().size == 2
+  expect @cell_count() == @tab.count(css("#board button"))
+  expect @way_to_next_hint() is not none
+  others = @tab.bounding_boxes(css("button, .notice:not(:empty)"))
+  for box in @tab.bounding_boxes(css(".hint h3, .hint small, .hint p")) {
+    expect not others.any(other => other.overlaps(box))
+  }
+}
+
+// This plant has three rings of supply and a long lesson, and the frog's remark is the longest.
+test "in any window, however a hint opens or moves, it can be read with the whole plant" {
+  set_time_limit(120s)
+  tab = open_in_rising_order(:wild(:large, 1))
+  screen = Screen(tab, each(window_sizes))
+  tab.click("Hint")
+  screen.expect_readable_hint()
+
+  tab.click("Next hint")
+  screen.expect_readable_hint()
+
+  screen.scroll_to_the_end()
+  tab.press("h")
+  screen.expect_readable_hint()
+
+  // The second time, the hint is already on this clue.
+  for _ in 0..2 {
+    screen.scroll_to_the_end()
+    tab.click(cell(12))
+    screen.expect_readable_hint()
+  }
+
+  tab.click("Let it rain")
+  screen.scroll_to_the_end()
+  wait(3s)
+  screen.expect_readable_hint()
+
+  tab.click("Ask the frog")
+  tab.press("h")
+  screen.expect_readable_hint()
+  expect notice(tab).starts_with("The frog takes back the leaf at")
+  expect is_within(tab.bounding_box(css(".notice")), screen.window)
 }

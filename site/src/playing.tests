@@ -20,6 +20,11 @@ pub fn open_calm(address: Str) -> BrowserTab {
   tab
 }
 
+// The windows in which a notice and a hint have to be in view with the plant.
+pub const window_sizes: List<(Int, Int)> = [
+  (320, 480), (375, 667), (390, 370), (667, 375), (844, 390), (820, 1180), (1280, 500), (1280, 641),
+]
+
 // Opens a saved game, which has a height for each cell in the order of their numbers.
 pub fn open_saved(plant: Plant, heights: [Int]) -> BrowserTab {
   var progress = Progress {}
