@@ -17,7 +17,6 @@ The brief doesn't settle these. Each says what the page does today.
 - **Should a stream stand out in water that's 1 deep?** It has that water's color, so only its white flecks show there. An outline would show it, and let the tests read it.
 - **Should the picker list unfinished wild plants?** Their leaves are saved, but only their address leads back to them.
 - **Should the arrow keys carry a leaf that's in hand?** They put it down and choose a cell, so with keys the cell comes first.
-- **Should Hint scroll to its words on a phone?** They're under the buttons, and may be off the screen. Scrolling to them would hide part of the plant, where the arrow is.
 
 ## How to play
 
@@ -50,7 +49,8 @@ These are proved for every plant and every arrangement. The claims are in site/s
 - That a name goes on leading to the same plant. rules/record.txt has the whole trail and 65 wild plants, four of which are also grown by the page itself. A change that spared all of those wouldn't be noticed.
 - That a route never visits a cell twice, and never climbs out of a lower pool that it crosses.
 - All that the page does and shows: drawing the stacks, the words of hints, prompts and notices, dragging, keys, undo, when it saves, and that only a right answer raises a plant.
-- That the plant is large enough to play in windows from 320 by 240 up, and that a notice is in view with it, in eight sizes of window.
+- That the plant is large enough to play in windows from 320 by 240 up.
+- That a notice, and a hint's words, are in view with the plant, in eight sizes of window.
 - What's on the canvas, which the tests read back from its pixels for a few plants:
   - every height and every tadpole's depth, by the shapes of the digits, on all three sizes of plant;
   - every step of a hint's arrow, on routes of up to eleven cells, and that it takes no other step;
@@ -69,6 +69,7 @@ The frog's picture, the arrow's head, the word "dry" and the falling rain have o
 - A wild plant is named by its seed, so changing nursery.stet, deduction.stet or the choice among equal routes changes what old links lead to. So would a change to Stet's `random`. The record is there to catch that, so don't rewrite it to make a test pass.
 - A leaf that's dropped goes to the cell that a click there would choose. On a wall, or just outside the rim, it goes to the nearest.
 - A notice shows only while the plant has the leaves that it was about. It's under the buttons, or in a small window at the foot of the plant.
+- Whenever a hint opens or moves to another clue, the page scrolls just enough to show its title, its sentence and a way to the next hint with every cell. In a small window those come first in the panel, with a Next button of their own, so they cover nothing. The side view stays under the buttons, and may need scrolling to. In a narrow window that's under about 370 pixels high there isn't always room for both, so the plant keeps a size that can be played, and its top goes out of view.
 - The page uses Stet's look, icons, dialog, tooltips, shortcuts and undo. It leaves out extra/sortable, which reorders a list, since leaves are dropped on fixed cells of a canvas. It leaves out toasts, since a refusal belongs where it covers neither a cell nor the supply.
 
 ## The code

@@ -26,12 +26,19 @@ live clues_by_urgency = game.attempt.puzzle.clue_cells()
 pub fn show_next() {
   order = @clues_by_urgency
   if @traced is some(cell) and order.find(cell) is some(at) {
-    @traced = order[(at + 1) % order.size]
+    show(order[(at + 1) % order.size])
   } else if hand.selected is some(cell) and order.has(cell) {
-    @traced = cell
+    show(cell)
   } else {
-    @traced = order.first()
+    show(order.first())
   }
+}
+
+// The player may have scrolled away from the plant or the words, if only to reach a button.
+fn show(clue: Cell?) {
+  @traced = clue
+  Window.scroll_into_view("board")
+  Window.scroll_into_view("hint-words")
 }
 
 pub fn close() { @traced = none }
@@ -39,12 +46,12 @@ pub fn close() { @traced = none }
 // While a hint or the rain's verdict is showing, choosing a clue traces it.
 pub fn follow(cell: Cell) {
   is_wanted = @traced is not none or game.weather == :settled
-  if is_wanted and game.found[cell] is not none { @traced = cell }
+  if is_wanted and game.found[cell] is not none { show(cell) }
 }
 
 task explain_the_rain {
   restart on game.weather
 
   if game.weather == :raining { close() }
-  if game.weather == :settled and not game.is_won { @traced = @clues_by_urgency.first() }
+  if game.weather == :settled and not game.is_won { show(@clues_by_urgency.first()) }
 }

@@ -10,14 +10,21 @@ pub view HintCard(cell: Cell) {
   (title, detail) = wording.hint(game.attempt, cell, hint.finding)
 
   <div class="hint" class.leak={hint.finding?.outcome() == :leaks}>
-    <header>
-      <h3>{title}</h3>
-      <small>{wording.cell_name(game.rosette, cell)}</small>
-      <button class="ghost icon small" aria-label="Close the hint" on.click={hint.close()}>
-        <Icon name={icons.x}/>
-      </button>
-    </header>
-    <p>{detail}</p>
+    <div id="hint-words">
+      <header>
+        <h3>{title}</h3>
+        <small>{wording.cell_name(game.rosette, cell)}</small>
+        <button class="ghost icon small" aria-label="Close the hint" on.click={hint.close()}>
+          <Icon name={icons.x}/>
+        </button>
+      </header>
+      <div class="detail">
+        <p>{detail}</p>
+        <button class="next" aria-label="Go to the next hint" on.click={hint.show_next()}>
+          "Next"
+        </button>
+      </div>
+    </div>
     if hint.finding is some(finding) { <SideView finding={finding}/> }
   </div>
 }

@@ -1,6 +1,6 @@
 import test_tabs { BoundingBox, BrowserTab, css, wait }
 import ./playing {
-  cell, leaky, let_it_rain, notice, open_calm, open_saved, set_leaves, window_sizes,
+  answer_to, cell, leaky, let_it_rain, notice, open_calm, open_saved, set_leaves, window_sizes,
 }
 import ./rules/plants { Plant }
 
@@ -127,4 +127,15 @@ test "in any window, however a hint opens or moves, it can be read with the whol
   screen.expect_readable_hint()
   expect notice(tab).starts_with("The frog takes back the leaf at")
   expect is_within(tab.bounding_box(css(".notice")), screen.window)
+}
+
+test "a raised plant's verdict doesn't push the way to the next hint out of view" {
+  tab = open_saved(:on_trail(14), answer_to(:on_trail(14)))
+  screen = Screen(tab, (1280, 641))
+  let_it_rain(tab)
+  tab.click("Ask the frog")
+  tab.click("Hint")
+  screen.scroll_to_the_end()
+  tab.press("h")
+  screen.expect_readable_hint()
 }
