@@ -9,15 +9,6 @@ It's a web page written in Stet, whose pages are experimental. It has only been 
     stet prove          # proves the claims
     stet release        # writes the site to site/dist
 
-## Open questions
-
-The brief doesn't settle these. Each says what the page does today.
-
-- **Should a pool show every way out?** Where several are equally low, a stream takes only the shortest from each wet cell. So the first plant has three leaves of 3, and one stream.
-- **Should a stream stand out in water that's 1 deep?** It has that water's color, so only its white flecks show there. An outline would show it, and let the tests read it.
-- **Should the picker list unfinished wild plants?** Their leaves are saved, but only their address leads back to them.
-- **Should the arrow keys carry a leaf that's in hand?** They put it down and choose a cell, so with keys the cell comes first.
-
 ## How to play
 
 - Choose a leaf and a cell in either order, or drag. Drag one leaf onto another to swap them, or off the plant to take it back. The arrow keys and 1 to 6 work too.
@@ -70,6 +61,13 @@ The frog's picture, the arrow's head, the word "dry" and the falling rain have o
 - A leaf that's dropped goes to the cell that a click there would choose. On a wall, or just outside the rim, it goes to the nearest.
 - A notice shows only while the plant has the leaves that it was about. It's under the buttons, or in a small window at the foot of the plant.
 - Whenever a hint opens or moves to another clue, the page scrolls just enough to show its title, its sentence and a way to the next hint with every cell. In a small window those come first in the panel, with a Next button of their own, so they cover nothing. The side view stays under the buttons, and may need scrolling to. In a narrow window that's under about 370 pixels high there isn't always room for both, so the plant keeps a size that can be played, and its top goes out of view.
+- A pool needn't show every equally low way out. A stream takes only the shortest from each wet cell, so the first plant has three leaves of 3, and one stream.
+- Streams have no outline, so in water that's 1 deep only their white flecks show.
+- The arrow keys put down a leaf that's in hand, so with keys the cell comes first.
+- The picker lists unfinished wild plants, after the buttons that grow one. With none, there's no heading.
+  - A wild plant, today's included, is listed from its first move until it's raised, and never again. Only looking at it doesn't list it, and Start over doesn't take it off.
+  - Each entry gives the size, the seed and the number of leaves to place, and opens the plant as it was left.
+  - The plant with the latest move comes first. Undo, Redo and Start over are moves too. Plants that were saved before there was a list come after those moved since.
 - The page uses Stet's look, icons, dialog, tooltips, shortcuts and undo. It leaves out extra/sortable, which reorders a list, since leaves are dropped on fixed cells of a canvas. It leaves out toasts, since a refusal belongs where it covers neither a cell nor the supply.
 
 ## The code
