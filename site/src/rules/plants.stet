@@ -39,6 +39,10 @@ pub fn from_name(name: Str) -> Plant? {
   :wild(rosette, try u32.of(try second.to_int()))
 }
 
+pub proof fn wild_names_read_back(plant: Plant) {
+  claim if plant is :wild(:medium | :large, _) { from_name(plant.name()) == plant }
+}
+
 // The build puts each plant of the trail to the solver.
 const is_trail_approved: Bool = whole_trail().all(plant => is_approved(plant.puzzle()))
 

@@ -1,7 +1,7 @@
 // What's kept between visits.
 import json { Json }
 import ./attempt { Attempt }
-import ./plants { Plant, whole_trail }
+import ./plants { Plant, from_name, whole_trail, wild_names_read_back }
 import ./puzzle { Puzzle, all_grown }
 import ./rosette { ring_of }
 import ./routes { Height }
@@ -11,6 +11,7 @@ import ./tally { changes_by_one, fewer_leaves_count_less, tally }
 pub data SavedPlant { heights: List<Int> = [], is_raised: Bool = false }
 pub SavedPlant is Json
 
+// The plants are in the order of their last moves, and JSON keeps that order.
 pub data Progress { plants: Map<Text, SavedPlant> = Map() }
 pub Progress is Json
 
@@ -18,9 +19,12 @@ pub fn Progress.keep(edit self, plant: Plant, attempt: Attempt) {
   claim @holds(plant, attempt)
   claim @is_raised(plant) == old @is_raised(plant)
   claim agrees_elsewhere(self, old self, plant)
+  claim @plants.keys().last() == plant.name()
 
-  @plants.get_or_insert(plant.name(), SavedPlant {}).heights =
-    attempt.leaves.map(leaf => Int(leaf else 0))
+  is_raised = @is_raised(plant)
+  heights = attempt.leaves.map(leaf => Int(leaf else 0))
+  @plants.retain((name, _) => name != plant.name())
+  @plants[plant.name()] = SavedPlant { heights, is_raised }
 }
 
 pub fn Progress.mark_raised(edit self, plant: Plant) {
@@ -41,6 +45,63 @@ pub fn Progress.is_raised(self, plant: Plant) -> Bool {
 // The first plant on the trail that's still to be raised.
 pub fn Progress.next_on_trail(self) -> Plant? {
   whole_trail().first_where(plant => not @is_raised(plant))
+}
+
+pub data Unfinished { plant: Plant, bare_count: Int }
+
+// The wild plants that have been begun and not raised, with the latest move first. It grows none of
+// them, since that's slow.
+pub fn Progress.unfinished(self) -> List<Unfinished> {
+  claim every plant: Plant {
+    (any entry in result { entry.plant == plant })
+      == (plant is :wild(:medium | :large, _)
+        and @plants.has(plant.name())
+        and not @is_raised(plant))
+  }
+
+  claim every entry in result {
+    every kept: Attempt {
+      if @holds(entry.plant, kept) { entry.bare_count == kept.bare_count() }
+    }
+  }
+
+  var entries = List<Unfinished>()
+  for name, saved in @plants {
+    invariant every entry in entries {
+      entry.plant is :wild(:medium | :large, _)
+        and @plants.has(entry.plant.name())
+        and not @is_raised(entry.plant)
+    }
+
+    invariant every entry in entries {
+      every kept: Attempt {
+        if @holds(entry.plant, kept) { entry.bare_count == kept.bare_count() }
+      }
+    }
+
+    invariant every done, game in @plants {
+      if not _rest.has(done)
+          and not game.is_raised
+          and from_name(done) is some(named)
+          and named is :wild(_, _)
+          and named.name() == done {
+        any entry in entries { entry.plant == named }
+      }
+    }
+
+    plant = from_name(name) else continue
+    if plant is :wild(_, _) and plant.name() == name and not saved.is_raised {
+      entries.push(Unfinished { plant, bare_count: saved.heights.count(height => height == 0) })
+    }
+  }
+
+  prove every plant: Plant {
+    if plant is :wild(:medium | :large, _) { from_name(plant.name()) == plant }
+  } by {
+    wild_names_read_back(plant)
+  }
+
+  entries.reversed()
 }
 
 // What's saved could have been edited by hand. So the leaves are placed one by one under the usual

@@ -27,3 +27,38 @@ test "the next plant is the first that isn't raised" {
   for stop in whole_trail() { progress.mark_raised(stop) }
   expect progress.next_on_trail() is none
 }
+
+const some_plants: List<Plant> = [plant, :wild(:medium, 4), :wild(:large, 4), :wild(:large, 0)]
+
+type PlantIndex = Int where 0 <= it < some_plants.size
+type Step = move(PlantIndex) | raise(PlantIndex) | reload
+
+test "unfinished plants are listed from the latest move, across reloads" (steps: List<Step>) {
+  attempt = Attempt(samples.pond())
+  var progress = Progress {}, latest_first = List<Plant>(), raised = List<Plant>()
+  for step in steps {
+    match step {
+      :move(at) => {
+        progress.keep(some_plants[at], attempt)
+        latest_first.retain(other => other != some_plants[at])
+        latest_first.insert(0, some_plants[at])
+      }
+      :raise(at) => {
+        progress.mark_raised(some_plants[at])
+        raised.push(some_plants[at])
+      }
+      :reload => progress = json.decode<Progress>(json.encode(progress))
+    }
+
+    expect progress.unfinished()
+      == latest_first
+        .filter(other => other != plant and not raised.has(other))
+        .map(other => Unfinished { plant: other, bare_count: attempt.bare_count() })
+  }
+}
+
+test "a saved name that wouldn't lead back to its leaves isn't listed" {
+  var progress = Progress {}
+  progress.plants[each("", "nonsense", "small-1", "large-08", "large-+8")] = SavedPlant {}
+  expect progress.unfinished().is_empty()
+}
