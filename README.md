@@ -17,7 +17,7 @@ It's a web page written in Stet, whose pages are experimental. It has only been 
 - **Let it rain** fills any complete attempt, right or wrong. Changing a leaf dries the plant again.
 - **Ask the frog** takes back one wrong leaf, or else places a right one.
 
-Your leaves are saved in the browser. The address names the plant, so you can send it to a friend.
+Your leaves are saved in the browser. The address names the plant, so you can send it to a friend. **Plants** lists the wild ones that you've begun and haven't raised.
 
 ## The rules, and what's proved
 
@@ -33,6 +33,7 @@ These are proved for every plant and every arrangement. The claims are in site/s
 - **Every plant has just one answer.** Every puzzle has an arrangement that meets its clues. The solver never crosses out a height that any such arrangement has, so a puzzle that it finishes has no other. The nursery is proved to keep that true for every seed, though not to finish. For the trail, the build runs the solver on each plant, and `stet prove` fails unless it finishes them all.
 - **The frog is right.** On a plant with one answer, a leaf that she takes back doesn't belong in that cell, and one that she places does. Her move is never one that's refused, and she has none just when the attempt is solved.
 - **Saving loses nothing.** An attempt that's kept is resumed with every leaf where it was. Keeping it leaves a raised plant raised, raising a plant leaves its leaves alone, and neither changes what's saved under another name. Getting that into the browser's storage and back is only tested.
+- **No unfinished wild plant is left off the list.** It has just the medium and large plants that are saved and not raised, and each one's name leads back to it. For an attempt that was kept, the number of leaves to place is its number of bare cells. The list's order is only tested, as is that only a move saves a plant.
 
 ## What's only tested
 
@@ -68,7 +69,7 @@ The frog's picture, the arrow's head, the word "dry" and the falling rain have o
   - A wild plant, today's included, is listed from its first move until it's raised, and never again. Only looking at it doesn't list it, and Start over doesn't take it off.
   - Each entry gives the size, the seed and the number of leaves to place, and opens the plant as it was left.
   - The plant with the latest move comes first. Undo, Redo and Start over are moves too. Plants that were saved before there was a list come after those moved since.
-- The page uses Stet's look, icons, dialog, tooltips, shortcuts and undo. It leaves out extra/sortable, which reorders a list, since leaves are dropped on fixed cells of a canvas. It leaves out toasts, since a refusal belongs where it covers neither a cell nor the supply.
+- The page uses Stet's look, icons, dialog, tooltips, shortcuts and undo. It leaves out extra/sortable, which reorders a list, since leaves are dropped on fixed cells of a canvas. It leaves out toasts, since a refusal belongs where it covers neither a cell nor the supply. It leaves out extra/data_table, since the unfinished plants are buttons in one order, with nothing to sort or filter.
 
 ## The code
 

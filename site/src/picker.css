@@ -27,3 +27,16 @@ header { display: flex; align-items: center; gap: 0.8rem; }
 .stop:hover, .row button:hover { filter: brightness(1.2); }
 .stop[aria-current] { box-shadow: inset 0 0 0 2px var(--sunlight); }
 .tick { position: absolute; top: 0.4rem; right: 0.4rem; color: var(--water); }
+
+.unfinished {
+  display: grid;
+  grid-template-columns: repeat(auto-fill, minmax(9rem, 1fr));
+  gap: 0.5rem;
+  margin: 0;
+  padding: 0;
+  list-style: none;
+}
+
+.unfinished li { display: grid; margin: 0; }
+.unfinished b { font-size: 0.9rem; }
+.unfinished span { color: var(--faint); }

@@ -5,6 +5,7 @@ import router
 import widgets/dialog { Dialog }
 import ./game
 import ./rules/plants { Plant, whole_trail, wild_rosettes }
+import ./rules/progress { Unfinished }
 import ./rules/rosette { Rosette }
 import ./thumbnail { Thumbnail }
 
@@ -15,6 +16,7 @@ pub fn new_wild_plant(rosette: Rosette) -> Plant { :wild(rosette, u32(Random.bel
 pub view Picker(on.close) {
   var today = locale.local_date(Clock.now())
   trail = whole_trail()
+  live unfinished = game.progress.unfinished()
 
   fn choose(plant: Plant) {
     go_to(plant)
@@ -47,7 +49,33 @@ pub view Picker(on.close) {
         </button>
       }
     </div>
+    if not @unfinished.is_empty() {
+      <h3>"Unfinished"</h3>
+      <ul class="unfinished">
+        for entry in @unfinished key entry.plant.name() {
+          <li><UnfinishedPlant entry={entry} on.choose={choose(entry.plant)}/></li>
+        }
+      </ul>
+    }
   </Dialog>
+}
+
+view UnfinishedPlant(entry: Unfinished, on.choose) {
+  :wild(rosette, seed) = entry.plant else return
+  left = if entry.bare_count == 0 {
+    "no leaves left"
+  } else {
+    entry.bare_count.with_noun("leaf", "leaves")
+  }
+
+  <button
+    class="plain stop"
+    aria-current={if entry.plant == game.plant { "true" }}
+    on.click={on.choose()}
+  >
+    <b>"{rosette.name} {seed}"</b>
+    <span>"{left} to place"</span>
+  </button>
 }
 
 view Stop(plant: Plant, on.choose) {

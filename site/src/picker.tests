@@ -1,4 +1,4 @@
-import test_tabs { css }
+import test_tabs { BrowserTab, css }
 import ./playing {
   answer, answer_to, cell, leaky, let_it_rain, open_calm, open_saved, set_leaf, set_leaves, supply,
 }
@@ -113,4 +113,112 @@ test "a plant's picture in the picker gives away no loose leaf until it's raised
   let_it_rain(tab)
   tab.click("Plants")
   expect tab.count(bare) == 0 and tab.count(wet) == 2
+}
+
+fn ask_the_frog(tab: BrowserTab, name: Str, times: Int = 1) {
+  tab.visit("/?plant={name}")
+  for _ in 0..times { tab.click("Ask the frog") }
+}
+
+fn entries(tab: BrowserTab) -> List<Text> {
+  listed = tab.texts(css(".unfinished button"))
+  expect tab.is_visible("Unfinished") == not listed.is_empty()
+  listed
+}
+
+fn look_in_picker(tab: BrowserTab) -> List<Text> {
+  tab.click("Plants")
+  listed = entries(tab)
+  tab.click("Close")
+  listed
+}
+
+fn go_back_to(tab: BrowserTab, name: Str) {
+  tab.click("Plants")
+  tab.click(css(".unfinished button", showing: name))
+}
+
+test "wild plants that have been begun are listed from the latest move, and open as they were left" {
+  set_time_limit(120s)
+  tab = open_calm("/")
+  expect look_in_picker(tab).is_empty()
+  ask_the_frog(tab, "large-8")
+  ask_the_frog(tab, "medium-5")
+  tab.visit("/?plant=large-20270108")
+  tab.visit("/")
+  expect look_in_picker(tab) == ["medium 5 6 leaves to place", "large 8 20 leaves to place"]
+  go_back_to(tab, "large 8")
+  expect tab.address() == "/?plant=large-8"
+  expect tab.name_of(cell(1)).starts_with("Inner ring 1: height 3")
+  expect look_in_picker(tab) == ["medium 5 6 leaves to place", "large 8 20 leaves to place"]
+  tab.click("Ask the frog")
+  expect look_in_picker(tab) == ["large 8 19 leaves to place", "medium 5 6 leaves to place"]
+}
+
+test "a wild plant is listed until it's raised, and never again" {
+  set_time_limit(120s)
+  tab = open_calm("/")
+  ask_the_frog(tab, "medium-5", times: 6)
+  expect look_in_picker(tab) == ["medium 5 1 leaf to place"]
+  tab.click("Ask the frog")
+  expect look_in_picker(tab) == ["medium 5 no leaves left to place"]
+  let_it_rain(tab)
+  expect look_in_picker(tab).is_empty()
+  tab.click("Start over")
+  expect look_in_picker(tab).is_empty()
+}
+
+// The page wrote this before it had the list.
+const earlier_game = `{"plants":{`
+  + `"large-8":{"heights":`
+  + `[3,3,0,0,0,4,0,2,0,0,0,0,0,0,0,5,2,0,0,0,0,0,6,5,5,5,0,4,5,0,0,5,4,0,5,4,4],`
+  + `"is_raised":false},`
+  + `"4":{"heights":[2,1,4,5,0,4,0,0,0,5,6,4,5,6,0,5,5,6,5],"is_raised":false},`
+  + `"medium-5":{"heights":[1,6,2,3,6,4,2,6,3,4,4,6,5,6,6,1,2,6,4],"is_raised":true}}}`
+
+test "a wild plant that an earlier version saved is listed, and stays when it's started over" {
+  tab = open_calm("/")
+  tab.store(:local, "progress", earlier_game)
+  tab.reload()
+  expect look_in_picker(tab) == ["large 8 20 leaves to place"]
+  go_back_to(tab, "large 8")
+  tab.click("Start over")
+  expect look_in_picker(tab) == ["large 8 21 leaves to place"]
+}
+
+test "an open picker follows another tab's moves, on today's plant too" {
+  set_time_limit(120s)
+  (first, second) = (open_calm("/"), open_calm("/"))
+  ask_the_frog(second, "medium-5")
+  first.click("Plants")
+  first.click("Today's plant")
+  first.click("Ask the frog")
+  first.click("Plants")
+  today = "large 20270301 {first.name_of(css("#rain"))}"
+  expect entries(first) == [today, "medium 5 6 leaves to place"]
+  second.click("Undo")
+  test_tabs.wait(1s)
+  expect entries(first) == ["medium 5 7 leaves to place", today]
+}
+
+test "a hundred unfinished plants come after the buttons that grow one, and the last can be reached" {
+  set_time_limit(120s)
+  heights = List.filled(37, "0").join(",")
+  games = List.filled_by(100, seed => `"large-` + "{seed}" + `":{"heights":[` + heights + `]}`)
+  tab = open_calm("/")
+  tab.store(:local, "progress", `{"plants":{` + games.join(",") + `}}`)
+  ask_the_frog(tab, "medium-5")
+  tab.resize(320, 480)
+  tab.click("Plants")
+  expect tab.texts(css(".unfinished b"))
+    == ["medium 5"] + List.filled_by(100, at => "large {99 - at}")
+  expect not tab.overflows_horizontally(css("dialog"))
+  grow = tab.bounding_box("Grow a large one")
+  expect tab.bounding_boxes(css(".unfinished button")).all(box => box.y >= grow.y + grow.height)
+  tab.scroll_by("Grow a large one", 0.0, 10_000.0)
+  last = css(".unfinished li:last-child button")
+  box = tab.bounding_box(last)
+  expect box.y >= 0.0 and box.y + box.height <= 480.0
+  tab.click(last)
+  expect tab.address() == "/?plant=large-0"
 }
