@@ -11,7 +11,9 @@
 //             30  29  28  27
 import test_tabs { BrowserTab, TestColor, css }
 import ./picture/layout { Point }
-import ./playing { answer_to, cell, let_it_rain, open_saved, wait_for_paint }
+import ./playing {
+  answer_to, cell, leaky, let_it_rain, open_calm, open_saved, set_leaves, wait_for_paint,
+}
 import ./rules/findings { findings }
 import ./rules/plants { Plant }
 import ./rules/progress { Progress, SavedPlant }
@@ -30,9 +32,9 @@ const outside = 99
 data Stroke { within: Int, toward: Int }
 
 // The middle of each cell's button, in the canvas's pixels.
-fn middles(tab: BrowserTab) -> List<Point> {
+fn middles(tab: BrowserTab, rosette: Rosette = large) -> List<Point> {
   canvas = tab.bounding_box(css("#scene"))
-  large.cells().map(number => {
+  rosette.cells().map(number => {
     box = tab.bounding_box(cell(number))
     Point { x: box.x - canvas.x + box.width / 2.0, y: box.y - canvas.y + box.height / 2.0 }
   })
@@ -126,6 +128,31 @@ test "each clue's arrow takes the route that's proved real, and is orange only f
     color = if finding.outcome() == :leaks { leak_orange } else { hint_blue }
     expect arrow_steps(tab, color) == steps_of(finding.escape.route)
   }
+}
+
+// How far a leak's arrow reaches to either side of its line, at even steps from the rim outward.
+fn spreads_beyond(tab: BrowserTab, heart: Point, rim: Point) -> List<F64> {
+  sides = List.filled_by(25, at => 0.01 * F64(at - 12))
+  List.filled_by(24, at => 1.2 + 0.015 * F64(at)).filter_map(share => {
+    painted =
+      sides.filter(side => colors_between(tab, heart, rim, [share], [side]).has(leak_orange))
+    painted.map(side => side.abs()).max()
+  })
+}
+
+test "an arrow's head is past the rim, and narrows to a point away from the plant" {
+  set_time_limit(120s)
+  tab = open_calm("/?plant=4")
+  set_leaves(tab, leaky)
+  tab.click(cell(1))
+  tab.click("Hint")
+  wait_for_paint()
+  points = middles(tab, rosette: :medium)
+  spreads = spreads_beyond(tab, points[0], points[8])
+  barbs = spreads.max() else panic("no arrow leaves by Rim 2")
+  (shaft, tip) = (spreads[0], spreads[spreads.size - 1])
+  expect barbs > 2.0 * shaft
+  expect tip <= shaft
 }
 
 // A stream's green is at least 179, over the darkest leaf. That of water 2 deep is about 155,
