@@ -45,15 +45,16 @@ These are proved for every plant and every arrangement. The claims are in site/s
 - That a notice, and a hint's words, are in view with the plant, in eight sizes of window.
 - What's on the canvas, which the tests read back from its pixels for a few plants:
   - every height and every tadpole's depth, by the shapes of the digits, on all three sizes of plant;
+  - the word "dry" on every dry mark, by its shape;
   - every step of a hint's arrow, on routes of up to eleven cells, and that it takes no other step;
   - that the head of one such arrow points away from the plant;
   - the streams in the same way, except in water that's 1 deep, which has their color;
   - every tick and cross, by its shape and color, and that no mark or height is partly hidden;
   - pools, leaves and tags.
 
-The reader of digits has been tried with DejaVu Sans and Liberation Sans. If your system's font gives question marks, adjust the specimens in reading.tests.
+The reader of digits and of "dry" has been tried with DejaVu Sans and Liberation Sans. If your system's font gives question marks, adjust the specimens in reading.tests.
 
-The frog's picture, the word "dry" and the falling rain have only been checked by eye. The code for the sounds runs in the tests, but nobody has listened to it.
+The frog's picture and the falling rain have only been checked by eye. The code for the sounds runs in the tests, but nobody has listened to it.
 
 ## Decisions
 

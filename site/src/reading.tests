@@ -19,6 +19,19 @@ const specimens = """
   ..-###-..  .--###--.  .#######.  .-####-..  .....##..  .-####-..  ..-###-..  ..##-....
   """
 
+// The word on a dry mark, in the same way.
+const dry_specimen = """
+  ....-#-.............
+  ....-#-.............
+  -###-#-.-#-##-#-..-#
+  ##..-#-.-##...##.-#-
+  ##..-#-.-#-...-#--#.
+  ##..-#-.-#-....#-#-.
+  -###-#-.-#-....-##..
+  ...............-#-..
+  ..............##-...
+  """
+
 const grid = 9
 const most_mistakes = 5
 
@@ -45,7 +58,7 @@ fn Lens.circle(self, x: F64, y: F64, radius: F64) -> List<TestColor> {
 }
 
 // A word for each cell, in reading order. It's the height or a dot, then ! if the leaf is rooted,
-// and then a slash and the clue if there is one. A digit that can't be read is a question mark.
+// and then a slash and the clue if there is one. Anything that can't be read is a question mark.
 pub fn labels(tab: BrowserTab, rosette: Rosette) -> List<Text> {
   lenses(tab, rosette).map(lens => lens.label())
 }
@@ -102,7 +115,7 @@ fn Lens.tag(self) -> TestColor? {
 
 fn Lens.label(self) -> Text {
   tag = @tag() else return @height(-4.0, 48.0)
-  "{@height(20.0, 36.0)}/{if tag == dry_tag { "dry" } else { @digit(28.0, -31.0, 40.0, tag) }}"
+  "{@height(20.0, 36.0)}/{if tag == dry_tag { @dry_word() } else { @digit(28.0, -31.0, 40.0, tag) }}"
 }
 
 fn Lens.height(self, y: F64, size: F64) -> Text {
@@ -144,8 +157,26 @@ fn mistakes(is_ink: [Bool], digit: Int) -> Int {
   marks = specimens.lines().map(line => Text(line.words().list()[digit])).join("")
   var count = 0
   for at, has_ink in is_ink {
-    if marks[at] == if has_ink { '.' } else { '#' } { count += 1 }
+    if is_mistake(marks[at], has_ink) { count += 1 }
   }
 
   count
 }
+
+// Stretches the specimen from the left of the d's bowl to the right of the y's arm.
+fn Lens.dry_word(self) -> Text {
+  inward = List.filled_by(20, step => 38.0 - F64(step))
+  left = inward.first_where(x => @has_ink(-x, -31.0, dry_tag)) else return "?"
+  right = inward.first_where(x => @has_ink(x, -38.5, dry_tag)) else return "?"
+  var count = 0
+  for row, marks in dry_specimen.lines() {
+    for column, mark in marks.bytes {
+      x = (left + right) * (F64(column) + 0.5) / F64(marks.size) - left
+      if is_mistake(mark, @has_ink(x, -45.0 + 3.6 * F64(row), dry_tag)) { count += 1 }
+    }
+  }
+
+  if count <= most_mistakes { "dry" } else { "?" }
+}
+
+fn is_mistake(mark: u8, has_ink: Bool) -> Bool { mark == if has_ink { '.' } else { '#' } }
