@@ -179,4 +179,6 @@ fn Lens.dry_word(self) -> Text {
   if count <= most_mistakes { "dry" } else { "?" }
 }
 
-fn is_mistake(mark: u8, has_ink: Bool) -> Bool { mark == if has_ink { '.' } else { '#' } }
+fn is_mistake(mark: u8, has_ink: Bool) -> Bool {
+  mark == if has_ink { '.' } else { '#' }
+}
