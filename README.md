@@ -71,6 +71,18 @@ The frog's picture and the falling rain have only been checked by eye. The code 
   - A wild plant, today's included, is listed from its first move until it's raised, and never again. Only looking at it doesn't list it, and Start over doesn't take it off.
   - Each entry gives the size, the seed and the number of leaves to place, and opens the plant as it was left.
   - The plant with the latest move comes first. Undo, Redo and Start over are moves too. Plants that were saved before there was a list come after those moved since.
+- Pencil marks mean "one of these", and only the player changes them.
+  - A bare cell can be marked with any height that its ring was given, even with none left. A leaf covers its cell's marks, and they stay in that cell when the leaf is moved.
+  - Marking is a move, for Undo, Start over, saving, other tabs and the list of unfinished plants. The supply, hints, the frog and the rain take no notice of marks.
+  - The Pencil switch isn't saved, so it's off after a reload. Going to another plant leaves it as it is.
+  - A cell that was chosen first stays chosen, so that more marks can follow. A height that was chosen first is put down after one mark, as a leaf is. Dragging from a stack places a leaf, even with Pencil on.
+- A step explains one deduction, and changes nothing until Do it, which is one move. The first of these that there is gets shown:
+  1. a wrong leaf, and then a bare cell whose marks leave out its right height. Only these rest on the answer, and they don't give it away;
+  2. at the selected cell, its last height, or else the single reason that rules out most;
+  3. elsewhere, a cell's last height, then a single reason that places a leaf, and then any single reason;
+  4. a short chain;
+  5. that it's time to let it rain.
+- A hint and a step replace each other. Any move, Escape or the rain closes a step. Choosing another cell doesn't, and a step never changes which cell is chosen.
 - The page uses Stet's look, icons, dialog, tooltips, shortcuts and undo. It leaves out extra/sortable, which reorders a list, since leaves are dropped on fixed cells of a canvas. It leaves out toasts, since a refusal belongs where it covers neither a cell nor the supply. It leaves out extra/data_table, since the unfinished plants are buttons in one order, with nothing to sort or filter.
 
 ## The code
