@@ -38,6 +38,8 @@ pub table refusal(reason: Refusal) -> Str {
   :rooted          => "That leaf is rooted, so it stays where it is."
   :none_left       => "This ring's supply has no leaf of that height left."
   :different_rings => "A leaf can only go in its own ring."
+  :has_leaf        => "Only a bare cell can be marked."
+  :never_given     => "This ring was given no leaf of that height."
 }
 
 pub fn describe_route(attempt: Attempt, route: [Cell]) -> Text {

@@ -1,11 +1,16 @@
-// The player's arrangement of a puzzle's leaves, and the moves that change it.
+// The leaves that the player has placed, their pencil marks, and the moves that change those.
 import ./puzzle { Puzzle, all_grown }
 import ./rosette { Cell, Ring, ring_of }
-import ./routes { Height, tallest }
+import ./routes { Height, all_heights, tallest }
 import ./tally { changes_by_one, fills_up, loose_tally, rooted_leaves_cancel, tally }
 
-pub type Attempt { pub readonly puzzle: Puzzle, pub readonly leaves: List<Height?> }
-  claim @leaves.size == @puzzle.rosette.cell_count
+pub type Attempt {
+  pub readonly puzzle: Puzzle,
+  pub readonly leaves: List<Height?>,
+  // The heights that are penciled in each cell, from the lowest. A leaf only covers them.
+  pub readonly marks: List<List<Height>>,
+}
+  claim @leaves.size == @marks.size == @puzzle.rosette.cell_count
   claim every cell, is_rooted in @puzzle.is_rooted {
     if is_rooted { @leaves[cell] == @puzzle.answer[cell] }
   }
@@ -13,16 +18,23 @@ pub type Attempt { pub readonly puzzle: Puzzle, pub readonly leaves: List<Height
   claim every ring: Ring, height: Height {
     tally(@leaves, ring, height) <= tally(all_grown(@puzzle.answer), ring, height)
   }
+  claim every cell, heights in @marks {
+    every height in heights {
+      not @puzzle.is_rooted[cell] and @puzzle.given(ring_of(cell), height) > 0
+    }
+  }
 
-pub type Refusal = rooted | none_left | different_rings
+pub type Refusal = rooted | none_left | different_rings | has_leaf | never_given
 
 pub fn Attempt.new(take puzzle: Puzzle) -> Attempt {
   claim identical(result.puzzle, old puzzle)
   claim every cell, leaf in result.leaves { (leaf is not none) == result.puzzle.is_rooted[cell] }
+  claim every heights in result.marks { heights.is_empty() }
 
   leaves = puzzle.rosette.cells()
     .map(cell => if puzzle.is_rooted[cell] { some(puzzle.answer[cell]) } else { none })
-  Attempt { puzzle, leaves }
+  marks = List.filled(leaves.size, List<Height>())
+  Attempt { puzzle, leaves, marks }
 }
 
 // How many leaves of this height the ring's supply still has.
@@ -90,7 +102,7 @@ pub fn Attempt.place(edit self, cell: Cell, height: Height) {
   spec is_available =
     (old @leaves)[cell] == height or tally(old @leaves, ring_of(cell), height) < given
   claim succeeds == (is_available and not @puzzle.is_rooted[cell])
-  claim identical(@puzzle, old @puzzle)
+  claim identical(@puzzle, old @puzzle) and @marks == old @marks
   claim @leaves == if fails { old @leaves } else { (old @leaves).with_item_at(cell, height) }
 
   if @puzzle.is_rooted[cell] { fail Refusal.rooted }
@@ -104,7 +116,7 @@ pub fn Attempt.place(edit self, cell: Cell, height: Height) {
 pub fn Attempt.lift(edit self, cell: Cell) {
   require cell < @leaves.size
   claim fails == @puzzle.is_rooted[cell]
-  claim identical(@puzzle, old @puzzle)
+  claim identical(@puzzle, old @puzzle) and @marks == old @marks
   claim @leaves == if fails { old @leaves } else { (old @leaves).with_item_at(cell, none) }
 
   if @puzzle.is_rooted[cell] { fail Refusal.rooted }
@@ -115,7 +127,7 @@ pub fn Attempt.lift(edit self, cell: Cell) {
 pub fn Attempt.swap(edit self, a: Cell, b: Cell) {
   require a < @leaves.size and b < @leaves.size
   claim fails == (@puzzle.is_rooted[a] or @puzzle.is_rooted[b] or ring_of(a) != ring_of(b))
-  claim identical(@puzzle, old @puzzle)
+  claim identical(@puzzle, old @puzzle) and @marks == old @marks
   claim @leaves
     == if fails {
       old @leaves
@@ -130,6 +142,40 @@ pub fn Attempt.swap(edit self, a: Cell, b: Cell) {
   @leaves[a] = second
   proof changes_by_one(@leaves, b, first)
   @leaves[b] = first
+}
+
+// Adds a mark to a bare cell, or removes it if it's there.
+pub fn Attempt.toggle_mark(edit self, cell: Cell, height: Height) {
+  require cell < @leaves.size
+  claim succeeds == (@leaves[cell] is none and @puzzle.given(ring_of(cell), height) > 0)
+  claim identical(@puzzle, old @puzzle) and @leaves == old @leaves
+  claim every other in 0..@marks.size {
+    every mark: Height {
+      (@marks[other].has(mark) != (old @marks)[other].has(mark))
+        == (succeeds and other == cell and mark == height)
+    }
+  }
+
+  if @leaves[cell] is not none { fail Refusal.has_leaf }
+  if not @puzzle.supply(ring_of(cell)).has(height) { fail Refusal.never_given }
+  @marks[cell] = all_heights.filter(mark => @marks[cell].has(mark) != (mark == height))
+}
+
+// Returns a cell's leaf to the supply, or rubs out its marks if it's bare.
+pub fn Attempt.take_back(edit self, cell: Cell) {
+  require cell < @leaves.size
+  claim fails == @puzzle.is_rooted[cell]
+  claim identical(@puzzle, old @puzzle)
+  claim @leaves == if fails { old @leaves } else { (old @leaves).with_item_at(cell, none) }
+  claim @marks
+    == if (old @leaves)[cell] is none { (old @marks).with_item_at(cell, []) } else { old @marks }
+
+  if @leaves[cell] is none { @marks[cell] = [] } else { @lift(cell) }
+}
+
+// The marks that show, which are none under a leaf.
+pub fn Attempt.visible_marks(self, cell: Cell) -> List<Height> {
+  if @leaves[cell] is none { @marks[cell] } else { [] }
 }
 
 // In a complete attempt, each ring has used exactly its supply.

@@ -39,3 +39,27 @@ test "a stack that has run out keeps its place" {
   attempt.place(7, 2)
   expect attempt.stacks(2) == [Stack { height: 2, left: 0 }, Stack { height: 4, left: 2 }]
 }
+
+test "a bare cell can be marked with any height that its ring was given, and no other" {
+  var attempt = Attempt(samples.pond())
+  attempt.place(4, 3)
+  for height in [5, 3, 1, 5] { attempt.toggle_mark(1, height) }
+  expect attempt.marks[1] == [1, 3]
+  expect attempt.toggle_mark(1, 2) fails Refusal.never_given
+  expect attempt.toggle_mark(1, 4) fails Refusal.never_given  // The ring's only 4s are rooted.
+  expect attempt.toggle_mark(each(2, 4), 1) fails Refusal.has_leaf
+}
+
+test "a leaf covers its cell's marks, which stay there when it goes" {
+  var attempt = Attempt(samples.pond())
+  attempt.toggle_mark(1, 5)
+  attempt.place(1, 3)
+  expect attempt.visible_marks(1).is_empty()
+  attempt.swap(1, 4)
+  expect attempt.visible_marks(1) == [5] and attempt.marks[4].is_empty()
+  attempt.place(1, 1)
+  attempt.take_back(1)
+  expect attempt.visible_marks(1) == [5]
+  attempt.take_back(1)
+  expect attempt.marks[1].is_empty()
+}

@@ -4,11 +4,16 @@ import ./attempt { Attempt }
 import ./plants { Plant, from_name, whole_trail, wild_names_read_back }
 import ./puzzle { Puzzle, all_grown }
 import ./rosette { ring_of }
-import ./routes { Height }
+import ./routes { Height, tallest }
 import ./tally { changes_by_one, fewer_leaves_count_less, tally }
 
 // A height of 0 is a bare cell. A plant stays raised once the rain has met all its clues.
-pub data SavedPlant { heights: List<Int> = [], is_raised: Bool = false }
+pub data SavedPlant {
+  heights: List<Int> = [],
+  marks: List<List<Int>> = [],
+  is_raised: Bool = false,
+}
+
 pub SavedPlant is Json
 
 // The plants are in the order of their last moves, and JSON keeps that order.
@@ -23,14 +28,16 @@ pub fn Progress.keep(edit self, plant: Plant, attempt: Attempt) {
 
   is_raised = @is_raised(plant)
   heights = attempt.leaves.map(leaf => Int(leaf else 0))
+  marks = attempt.marks.map(marked => marked.map(height => Int(height)))
   @plants.retain((name, _) => name != plant.name())
-  @plants[plant.name()] = SavedPlant { heights, is_raised }
+  @plants[plant.name()] = SavedPlant { heights, marks, is_raised }
 }
 
 pub fn Progress.mark_raised(edit self, plant: Plant) {
   claim @is_raised(plant)
   claim if (old @plants).get(plant.name()) is some(saved) {
     @plants.get(plant.name())?.heights == saved.heights
+      and @plants.get(plant.name())?.marks == saved.marks
   }
 
   claim agrees_elsewhere(self, old self, plant)
@@ -104,8 +111,8 @@ pub fn Progress.unfinished(self) -> List<Unfinished> {
   entries.reversed()
 }
 
-// What's saved could have been edited by hand. So the leaves are placed one by one under the usual
-// rules, and any that's refused is left in the supply.
+// What's saved could have been edited by hand. So the marks are made and the leaves are placed one
+// by one under the usual rules, and any that's refused is left out.
 pub fn Progress.resume(self, plant: Plant, take puzzle: Puzzle) -> Attempt {
   claim identical(result.puzzle, old puzzle)
 
@@ -114,8 +121,8 @@ pub fn Progress.resume(self, plant: Plant, take puzzle: Puzzle) -> Attempt {
     if identical(kept.puzzle, old puzzle) and @holds(plant, kept) { result.leaves == kept.leaves }
   }
 
-  var attempt = Attempt(puzzle)
-  saved = @plants.get(plant.name()) else return attempt
+  saved = @plants.get(plant.name()) else return Attempt(puzzle)
+  var attempt = with_marks(puzzle, saved.marks)
   for cell in 0..attempt.puzzle.rosette.cell_count {
     invariant identical(attempt.puzzle, old puzzle)
     invariant every kept: Attempt {
@@ -140,6 +147,20 @@ pub fn Progress.resume(self, plant: Plant, take puzzle: Puzzle) -> Attempt {
     }
 
     attempt.place(cell, height) catch _ { continue }
+  }
+
+  attempt
+}
+
+fn with_marks(take puzzle: Puzzle, marks: [List<Int>]) -> Attempt {
+  var attempt = Attempt(puzzle)
+  for cell in 0..attempt.puzzle.rosette.cell_count {
+    marked = marks.get(cell) else break
+    for height in 1..tallest + 1 {
+      if marked.has(height) {
+        attempt.toggle_mark(cell, height) catch _ { continue }
+      }
+    }
   }
 
   attempt

@@ -2,8 +2,15 @@ import ./samples
 
 const plant = Plant.on_trail(4)
 
-test "an attempt that's kept is resumed as it was" (moves: List<(u8, Height)>) {
+test "an attempt that's kept is resumed as it was" (
+  marks: List<(u8, Height)>,
+  moves: List<(u8, Height)>,
+) {
   var attempt = Attempt(samples.pond()), progress = Progress {}
+  for (cell, height) in marks {
+    attempt.toggle_mark(Int(cell) % 19, height) catch _ { continue }
+  }
+
   for (cell, height) in moves {
     attempt.place(Int(cell) % 19, height) catch _ { continue }
   }
@@ -18,6 +25,12 @@ test "saved heights that break the rules are left out" {
   progress.plants["4"] = SavedPlant { heights: [2, 99, 1, -1, 0, 0, 0, 2, 2] }
   expect progress.resume(plant, samples.pond()).leaves[..9]
     == [2, none, 4, 5, none, 4, none, 2, none]
+}
+
+test "saved marks that break the rules are left out" {
+  var progress = Progress {}
+  progress.plants["4"] = SavedPlant { marks: [[], [5, 99, 2, 1, 5, 0], [1]] }
+  expect progress.resume(plant, samples.pond()).marks[..4] == [[], [1, 5], [], []]
 }
 
 test "the next plant is the first that isn't raised" {

@@ -9,6 +9,10 @@ pub const tallest = 6
 
 pub type Height = Int where 1 <= it <= tallest
 
+pub const all_heights: List<Height> = [1, 2, 3, 4, 5, 6]
+
+claim every height: Height { all_heights.has(height) }
+
 // A way out, from the cell where it starts to the rim. The barrier is the tallest leaf on it.
 pub data Escape { route: List<Cell>, barrier: Height }
 
