@@ -58,7 +58,7 @@ pub fn open(chosen: Plant) {
   take_up(@progress.resume(chosen, chosen.puzzle()))
 }
 
-// Another tab may have moved this plant's leaves.
+// Another tab may have changed this plant's leaves or marks.
 fn catch_up() {
   latest = @progress.resume(@plant, @attempt.puzzle)
   if latest != @attempt { take_up(latest) }
@@ -90,6 +90,18 @@ pub fn place(cell: Cell, height: Height) {
 pub fn lift(cell: Cell) {
   var next = @attempt
   next.lift(cell)
+  move_on_to(next)
+}
+
+pub fn take_back(cell: Cell) {
+  var next = @attempt
+  next.take_back(cell)
+  move_on_to(next)
+}
+
+pub fn toggle_mark(cell: Cell, height: Height) {
+  var next = @attempt
+  next.toggle_mark(cell, height)
   move_on_to(next)
 }
 

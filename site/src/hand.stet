@@ -1,5 +1,5 @@
 // What the player has chosen so far. A move takes a cell and a leaf from the supply, in either
-// order.
+// order. With the pencil on, the leaf's height is only marked there.
 import ./game
 import ./rules/advice
 import ./rules/attempt { Attempt }
@@ -12,6 +12,8 @@ pub data Leaf { ring: Ring, height: Height }
 type Choice = nothing | cell(Cell) | leaf(Leaf)
 
 var choice = Choice.nothing
+
+pub var is_pencil_on = false
 
 // Where the keyboard goes back to. Every rosette has a heart, so it starts there.
 pub var last_cell: Cell = 0
@@ -29,11 +31,20 @@ pub live notice: Text = if @remark is some(remark) and remark.about == game.atte
 }
 
 pub live selected: Cell? = if @choice is :cell(cell) { cell } else { none }
-pub live held: Leaf? = if @choice is :leaf(leaf) and is_in_supply(leaf) { leaf } else { none }
+pub live held: Leaf? = if @choice is :leaf(leaf) and can_hold(leaf) { leaf } else { none }
 
-pub live can_take_back = @selected is some(cell) and game.is_movable(cell)
+pub live can_take_back = @selected is some(cell)
+  and (game.is_movable(cell) or not game.attempt.visible_marks(cell).is_empty())
 
 pub fn is_in_supply(leaf: Leaf) -> Bool { game.attempt.spare(leaf.ring, leaf.height) > 0 }
+
+// A height can be marked even from a stack that has run out.
+fn can_hold(leaf: Leaf) -> Bool { @is_pencil_on or is_in_supply(leaf) }
+
+pub fn toggle_pencil() {
+  @is_pencil_on = not @is_pencil_on
+  if @choice is :leaf(_) and @held is none { let_go() }
+}
 
 fn say(text: Str) { @remark = Remark { text, about: game.attempt } }
 
@@ -54,19 +65,39 @@ pub fn select(cell: Cell) {
 }
 
 pub fn choose_cell(cell: Cell) {
-  if @held is some(leaf) { put(leaf, cell) } else { select(cell) }
+  if @held is some(leaf) { give(leaf, cell) } else { select(cell) }
 }
 
 pub fn choose_leaf(leaf: Leaf) {
-  if @selected is some(cell) and ring_of(cell) == leaf.ring { return put(leaf, cell) }
+  if @selected is some(cell) and ring_of(cell) == leaf.ring { return give(leaf, cell) }
   if @held == leaf { return let_go() }
-  if not is_in_supply(leaf) {
+  if not can_hold(leaf) {
     say(wording.refusal(:none_left))
     return
   }
 
   @choice = :leaf(leaf)
   @remark = none
+}
+
+fn give(leaf: Leaf, cell: Cell) {
+  if @is_pencil_on { mark(leaf, cell) } else { put(leaf, cell) }
+}
+
+// A cell that was chosen first stays chosen, since it's likely to get more marks.
+fn mark(leaf: Leaf, cell: Cell) {
+  if leaf.ring != ring_of(cell) {
+    say("Mark a cell from its own ring's stacks.")
+    return
+  }
+
+  game.toggle_mark(cell, leaf.height) catch reason {
+    say(wording.refusal(reason))
+    return
+  }
+
+  if @selected == cell { select(cell) } else { let_go() }
+  @last_cell = cell
 }
 
 // A move that's refused leaves the choice as it was, so that the player can try again.
@@ -88,7 +119,7 @@ pub fn put(leaf: Leaf, cell: Cell) {
 // The cell stays selected, so that the arrow keys go on from there.
 pub fn type_height(height: Height) {
   cell = @selected else return
-  put(Leaf { ring: ring_of(cell), height }, cell)
+  give(Leaf { ring: ring_of(cell), height }, cell)
   @choice = :cell(cell)
 }
 
@@ -105,7 +136,7 @@ pub fn ask_for_rain() {
 pub fn take_back() {
   cell = @selected else return
   @remark = none
-  game.lift(cell) catch reason { say(wording.refusal(reason)) }
+  game.take_back(cell) catch reason { say(wording.refusal(reason)) }
 }
 
 // With nowhere to go, the leaf goes back to the supply.
@@ -124,8 +155,8 @@ pub fn ask_the_frog() {
       take_back()
     }
     some(:place(cell, height)) => {
+      put(Leaf { ring: ring_of(cell), height }, cell)
       select(cell)
-      type_height(height)
     }
     none => let_go()
   }

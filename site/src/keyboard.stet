@@ -7,10 +7,11 @@ import ./hint
 import ./rules/rosette { Direction }
 import ./rules/routes { Height }
 
-pub type Action = take_back | let_go | hint | rain | undo | redo
+pub type Action = take_back | pencil | let_go | hint | rain | undo | redo
 
 pub const commands: List<Command<Action>> = [
-  Command { id: :take_back, label: "Take the leaf back", keys: "backspace" },
+  Command { id: :take_back, label: "Take the leaf back, or rub out the marks", keys: "backspace" },
+  Command { id: :pencil, label: "Turn Pencil on or off", keys: "p" },
   Command { id: :let_go, label: "Let go, and close the hint", keys: "escape" },
   Command { id: :hint, label: "Hint", keys: "h" },
   Command { id: :rain, label: "Let it rain", keys: "r" },
@@ -36,6 +37,7 @@ pub fn press(key: KeyEvent) {
 fn run(command: Action) {
   match command {
     :take_back => hand.take_back()
+    :pencil => hand.toggle_pencil()
     :let_go => {
       drag.cancel()
       hand.let_go()

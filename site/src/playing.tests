@@ -44,6 +44,14 @@ pub fn set_leaf(tab: BrowserTab, number: Int, height: Int) {
   tab.click(stack(if number < 7 { "Inner ring" } else { "Rim" }, height))
 }
 
+// This turns Pencil on, and then off again.
+pub fn set_marks(tab: BrowserTab, number: Int, heights: [Int]) {
+  tab.click(cell(number))
+  tab.press("p")
+  for height in heights { tab.press("{height}") }
+  tab.press("p")
+}
+
 // Each stack as it's shown, such as "4×2", from the rim inward.
 pub fn supply(tab: BrowserTab) -> List<Text> {
   tab.texts(css(".leaf-stack")).map(text => text.replace(" ", ""))

@@ -1,6 +1,18 @@
 .supply { display: grid; gap: 0.3rem; }
 
-.prompt { margin: 0; font-size: 0.92rem; font-weight: 600; }
+/* There's room for a prompt of two lines, so that the stacks don't move when it changes. */
+.lead { display: flex; align-items: center; justify-content: space-between; gap: 0.5rem; min-height: 2.2rem; }
+.prompt { margin: 0; font-size: 0.92rem; font-weight: 600; line-height: 1.15; }
+
+.pencil {
+  display: flex;
+  flex: none;
+  align-items: center;
+  align-self: stretch;
+  gap: 0.4rem;
+  font-size: 0.9rem;
+  cursor: pointer;
+}
 
 .ring {
   display: grid;
@@ -48,6 +60,8 @@ circle.this { stroke: var(--sunlight); stroke-width: 2; }
 .leaf-stack[aria-pressed="true"] { background: var(--sunlight); }
 .spent { cursor: default; touch-action: auto; }
 .spent > * { opacity: 0.28; }
+.spent.penciling { cursor: pointer; }
+.spent.penciling > * { opacity: 0.65; }
 
 small {
   position: absolute;

@@ -7,7 +7,13 @@ import ./wording
 
 pub view Supply() {
   <section class="supply" aria-label="Supply">
-    <p class="prompt">{prompt()}</p>
+    <div class="lead">
+      <p class="prompt">{if hand.is_pencil_on { pencil_prompt() } else { prompt() }}</p>
+      <label class="pencil">
+        <input type="checkbox" role="switch" checked={hand.is_pencil_on} on.change={hand.toggle_pencil()}/>
+        "Pencil"
+      </label>
+    </div>
     for ring in reverse 1..=game.rosette.rim { <RingSupply ring={ring}/> }
   </section>
 }
@@ -19,6 +25,14 @@ fn prompt() -> Text {
   if game.attempt.leaves[cell] is none { return "Now choose a leaf from its ring." }
   if game.is_movable(cell) { return "Replace this leaf, or choose a bare cell." }
   "This leaf is rooted, so choose a bare cell."
+}
+
+fn pencil_prompt() -> Text {
+  if game.attempt.is_complete() { return "No cell is bare, so there's none to mark." }
+  if hand.held is some(leaf) { return "Now choose a cell to mark with {leaf.height}." }
+  cell = hand.selected else return "Choose a bare cell and a height to mark."
+  if game.attempt.leaves[cell] is none { return "Choose heights to mark or unmark." }
+  "To make marks, choose a bare cell."
 }
 
 view RingSupply(ring: Ring) {
@@ -50,6 +64,7 @@ view Stack(leaf: Leaf, left: Int) {
   <button
     class="plain leaf-stack"
     class.spent={left == 0}
+    class.penciling={hand.is_pencil_on}
     aria-label="{wording.ring_name(game.rosette, leaf.ring)}, height {leaf.height}: {left} left"
     aria-pressed={hand.held == leaf}
     on.click={if drag.is_plain_click(event) { hand.choose_leaf(leaf) }}

@@ -3,6 +3,7 @@ import ./rules/advice { Advice }
 import ./rules/attempt { Attempt, Refusal }
 import ./rules/findings { Finding }
 import ./rules/rosette { Cell, Ring, Rosette, ring_of }
+import ./rules/routes { Height }
 
 pub fn ring_name(rosette: Rosette, ring: Ring) -> Text {
   if ring == rosette.rim { return "Rim" }
@@ -20,10 +21,22 @@ pub fn cell_name(rosette: Rosette, cell: Cell) -> Text {
   "{ring_name(rosette, ring)} {rosette.cells_of(ring).count(other => other <= cell)}"
 }
 
+// Such as "1, 3 and 5".
+pub fn joined(items: [Text], conjunction: Str) -> Text {
+  if items.size < 2 { return items.join("") }
+  "{items[..items.size - 1].join(", ")} {conjunction} {items[items.size - 1]}"
+}
+
+pub fn listed(heights: [Height], conjunction: Str) -> Text {
+  joined(heights.map(height => "{height}"), conjunction)
+}
+
 // All that the picture shows of a cell, for someone who can't see it.
 pub fn describe_cell(attempt: Attempt, cell: Cell) -> Text {
   puzzle = attempt.puzzle
   leaf = if attempt.leaves[cell] is some(height) { "height {height}" } else { "bare" }
+  marks = attempt.visible_marks(cell)
+  marked = if marks.is_empty() { "" } else { ", marked {listed(marks, "and")}" }
   rooted = if puzzle.is_rooted[cell] { ", rooted" } else { "" }
   clue = match puzzle.clues[cell] {
     none => ""
@@ -31,7 +44,7 @@ pub fn describe_cell(attempt: Attempt, cell: Cell) -> Text {
     some(depth) => ", tadpole needs depth {depth}"
   }
 
-  "{cell_name(puzzle.rosette, cell)}: {leaf}{rooted}{clue}"
+  "{cell_name(puzzle.rosette, cell)}: {leaf}{marked}{rooted}{clue}"
 }
 
 pub table refusal(reason: Refusal) -> Str {
