@@ -1,9 +1,9 @@
 import test_tabs { BrowserTab }
-import ./playing { answer_to, cell, let_it_rain, open_calm, open_saved, set_leaves }
-import ./reading { are_heights_whole, labels, verdicts }
+import ./playing { answer_to, cell, let_it_rain, open_calm, open_saved, set_leaves, set_marks }
+import ./reading { are_heights_whole, labels, pencilings, verdicts }
 import ./rules/plants { Plant }
 import ./rules/puzzle { Puzzle, all_grown }
-import ./rules/rosette { spot_of }
+import ./rules/rosette { ring_of, spot_of }
 import ./rules/routes { Height }
 import ./rules/water
 
@@ -130,4 +130,40 @@ test "however tall and low leaves are mixed, every height and every verdict show
       some(wanted) => if wanted == depths[number] { "tick" } else { "cross" }
     }
   }
+}
+
+test "five marks can be read on a phone, with their cell's tadpole, until a leaf covers them" {
+  set_time_limit(120s)
+  tab = open_calm("/?plant=large-3")
+  set_marks(tab, 7, [1, 2, 3, 4, 5])
+  expect pencilings(tab, :large, [7], size: (375, 667)) == ["12345/2"]
+  tab.press("1")
+  expect pencilings(tab, :large, [7], size: (375, 667)) == [""]
+}
+
+// Every other row is bare and fully marked, and the rows in front of those have the tallest leaves.
+// The picture is the same at any size, so this reads a large one, where the reader is surer.
+test "marks can be read behind tall leaves, and beside each other" {
+  set_time_limit(120s)
+  plant = each(Plant.on_trail(7), Plant.wild(:large, 3), Plant.wild(:large, 8))
+  (puzzle, parity) = (plant.puzzle(), each(0, 1))
+  cells = puzzle.rosette.cells()
+  bare = cells.filter(
+    number => not puzzle.is_rooted[number] and spot_of(number).row.floor_mod(2) != parity
+  )
+  tall = ridged(puzzle, parity)
+  marks =
+    cells.map(number => Set.of(puzzle.supply(ring_of(number))).keys().map(height => Int(height)))
+  tab = open_saved(
+    plant,
+    cells.map(number => if bare.has(number) { 0 } else { Int(tall[number]) }),
+    marks: marks,
+  )
+  expect pencilings(tab, puzzle.rosette, bare.map(number => Int(number))) == bare.map(number => {
+    marks[number].map(height => "{height}").join("") + match puzzle.clues[number] {
+      none => ""
+      some(0) => "/dry"
+      some(depth) => "/{depth}"
+    }
+  })
 }

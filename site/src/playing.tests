@@ -26,9 +26,9 @@ pub const window_sizes: List<(Int, Int)> = [
 ]
 
 // Opens a saved game, which has a height for each cell in the order of their numbers.
-pub fn open_saved(plant: Plant, heights: [Int]) -> BrowserTab {
+pub fn open_saved(plant: Plant, heights: [Int], marks: [List<Int>] = []) -> BrowserTab {
   var progress = Progress {}
-  progress.plants[plant.name()] = SavedPlant { heights }
+  progress.plants[plant.name()] = SavedPlant { heights, marks }
   tab = open_calm("/?plant={plant.name()}")
   tab.store(:local, "progress", json.encode(progress))
   tab.reload()

@@ -1,7 +1,7 @@
 // Reads the labels on the canvas from its pixels, as a sighted player does.
 import math { tau }
 import test_tabs { BrowserTab, TestColor, css }
-import ./picture/layout { board_size, label_scale, verdict_at }
+import ./picture/layout { board_size, clue_lift, label_scale, mark_pitch, mark_size, marks_y, verdict_at }
 import ./playing { cell, wait_for_paint }
 import ./rules/rosette { Rosette }
 
@@ -41,6 +41,7 @@ const tadpole_tag = TestColor { r: 201, g: 243, b: 255, a: 255 }
 const dry_tag = TestColor { r: 246, g: 223, b: 168, a: 255 }
 const tick_green = TestColor { r: 23, g: 128, b: 61, a: 255 }
 const cross_red = TestColor { r: 217, g: 45, b: 32, a: 255 }
+const slip = TestColor { r: 6, g: 20, b: 15, a: 255 }
 const white = TestColor { r: 255, g: 255, b: 255, a: 255 }
 
 // Looks at the canvas in a label's own units, from the middle of a cell's button.
@@ -82,8 +83,27 @@ pub fn are_heights_whole(tab: BrowserTab, rosette: Rosette) -> List<Bool> {
   })
 }
 
-fn lenses(tab: BrowserTab, rosette: Rosette) -> List<Lens> {
-  tab.resize(1200, 800, pixel_ratio: 2.0)  // Sharper pixels make for a surer reading.
+// A cell's pencil marks, and then a slash and its clue if it has one. It's empty unless
+// they can all be read, and their slip shows whole.
+pub fn pencilings(tab: BrowserTab, rosette: Rosette, numbers: [Int], size: (Int, Int) = (1200, 800)) -> List<Text> {
+  all = lenses(tab, rosette, size: size)
+  numbers.map(number => all[rosette.reading_order().find(number) else panic("it's a cell")].marks())
+}
+
+fn Lens.marks(self) -> Text {
+  for count in reverse 1..=6 {
+    end = mark_pitch(count) * F64(count) / 2.0 - 2.0
+    if not [-end, end].all(x => [-15.0, 15.0].all(y => @color(x, marks_y + y) == slip)) { continue }
+    middles = List.filled_by(count, at => mark_pitch(count) * (F64(at) - F64(count - 1) / 2.0))
+    digits = middles.map(x => @digit(x, marks_y, mark_size(count), slip)).join("")
+    if not digits.has('?') { return digits + Lens { ..self, y: @y - clue_lift * @scale }.clue() }
+  }
+
+  ""
+}
+
+fn lenses(tab: BrowserTab, rosette: Rosette, size: (Int, Int) = (1200, 800)) -> List<Lens> {
+  tab.resize(size.0, size.1, pixel_ratio: 2.0)  // Sharper pixels make for a surer reading.
   wait_for_paint()
   canvas = tab.bounding_box(css("#scene"))
   scale = tab.bounding_box(css("#board")).width / board_size * label_scale(rosette)
@@ -114,8 +134,12 @@ fn Lens.tag(self) -> TestColor? {
 }
 
 fn Lens.label(self) -> Text {
-  tag = @tag() else return @height(-4.0, 48.0)
-  "{@height(20.0, 36.0)}/{if tag == dry_tag { @dry_word() } else { @digit(28.0, -31.0, 40.0, tag) }}"
+  if @tag() is none { @height(-4.0, 48.0) } else { @height(20.0, 36.0) + @clue() }
+}
+
+fn Lens.clue(self) -> Text {
+  tag = @tag() else return ""
+  "/{if tag == dry_tag { @dry_word() } else { @digit(28.0, -31.0, 40.0, tag) }}"
 }
 
 fn Lens.height(self, y: F64, size: F64) -> Text {
@@ -124,9 +148,10 @@ fn Lens.height(self, y: F64, size: F64) -> Text {
   "{@digit(0.0, y, size, seed)}{if seed == dark_seed { "!" } else { "" }}"
 }
 
-// Ink is whatever stands out well from the paper, so a digit that's faint can't be read.
+// Ink is whatever stands out well from the paper, so a digit that's faint can't be read. A mark
+// is small and bright, so it has to stand out more, or its soft edges would fatten it.
 fn Lens.has_ink(self, x: F64, y: F64, paper: TestColor) -> Bool {
-  (@color(x, y).g - paper.g).abs() > 90
+  (@color(x, y).g - paper.g).abs() > if paper == slip { 150 } else { 90 }
 }
 
 // Where the ink starts, coming from `reach` away toward the middle.

@@ -121,5 +121,6 @@ fn label_of(scene: Scene, cell: Cell) -> Label {
     is_rooted: puzzle.is_rooted[cell],
     clue: puzzle.clues[cell],
     is_met: scene.outcomes[cell].map(outcome => outcome == :met),
+    marks: scene.attempt.visible_marks(cell),
   }
 }

@@ -1,12 +1,12 @@
-// The figures on the cells: each leaf's height, and each clue.
+// The figures on the cells: each leaf's height, each clue, and the pencil marks.
 import browser
 import ./colors { cream, deep_blue, ink, sand }
-import ./layout { Point, verdict_at }
+import ./layout { Point, clue_lift, mark_pitch, mark_size, marks_y, verdict_at }
 import ./shapes { Pen, fill_oval, stroke_with, write }
 import ./tadpoles
 import ../rules/routes { Height }
 
-pub data Label { at: Point, height: Height?, is_rooted: Bool, clue: Int?, is_met: Bool? }
+pub data Label { at: Point, height: Height?, is_rooted: Bool, clue: Int?, is_met: Bool?, marks: List<Height> }
 
 // A cell that has a clue shows it above the height. The sizes here suit a cell whose radius is 100.
 pub fn paint(pen: Pen, labels: [Label], scale: F64, seconds: F64) {
@@ -14,6 +14,11 @@ pub fn paint(pen: Pen, labels: [Label], scale: F64, seconds: F64) {
     pen.save()
     pen.translate(label.at.x, label.at.y)
     pen.scale(scale, scale)
+    if not label.marks.is_empty() {
+      paint_marks(pen, label.marks)
+      pen.translate(0, -clue_lift)
+    }
+
     match label.clue {
       none => {}
       some(0) => paint_dry_mark(pen)
@@ -35,6 +40,20 @@ fn paint_height(pen: Pen, height: Height, is_rooted: Bool, y: F64, size: F64) {
   (seed, figure) = if is_rooted { ("#22362c", cream) } else { (cream, ink) }
   fill_oval(pen, 0.0, y, size * 0.58, size * 0.58, seed)
   write(pen, "{height}", 0.0, y, size * 0.86, figure)
+}
+
+// They're on a square slip, so that a single mark isn't taken for a leaf.
+fn paint_marks(pen: Pen, marks: [Height]) {
+  pitch = mark_pitch(marks.size)
+  width = pitch * F64(marks.size)
+  pen.begin_path()
+  pen.round_rect(-width / 2.0 - 3.0, marks_y - 19.0, width + 6.0, 38, 5)
+  pen.fill_style = "#06140f"
+  pen.fill()
+  stroke_with(pen, "#8a9484", 2.0)
+  for at, height in marks {
+    write(pen, "{height}", pitch * (F64(at) + 0.5) - width / 2.0, marks_y, mark_size(marks.size), "#fff3b0")
+  }
 }
 
 const tag_y = -31.0

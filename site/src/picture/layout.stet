@@ -31,6 +31,16 @@ pub fn label_scale(rosette: Rosette) -> F64 { max(cell_radius(rosette), 86.0) / 
 // straight above the tag, which is between the labels of the two cells behind, at any height.
 pub const verdict_at = Point { x: 0.0, y: -72.0 }
 
+// Pencil marks are in a row across the middle of a bare cell, and its clue moves up to make room.
+// Any lower, and they'd meet the labels of tall leaves in front.
+pub const marks_y = -10.0
+pub const clue_lift = 24.0
+
+// How much of the row's width each mark gets. The widest row leaves a gap before the next cell's.
+pub fn mark_pitch(count: Int) -> F64 { min(30.0, 134.0 / F64(count)) }
+
+pub fn mark_size(count: Int) -> F64 { min(36.0, mark_pitch(count) * 1.45) }
+
 // How far up the picture one step of height goes.
 pub fn rise(rosette: Rosette) -> F64 { cell_radius(rosette) * 0.095 }
 
