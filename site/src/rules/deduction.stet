@@ -8,7 +8,7 @@ import ./routes { Height, tallest }
 part soundness
 
 // Something that a cell might turn out to be.
-data Option { height: Height, level: Height }
+pub data Option { height: Height, level: Height }
 
 type Notes { puzzle: Puzzle, neighbors: List<List<Cell>>, options: List<List<Option>> }
   claim lists_neighbors(@puzzle.rosette, @neighbors)
