@@ -156,9 +156,28 @@ pub fn Attempt.toggle_mark(edit self, cell: Cell, height: Height) {
     }
   }
 
+  @set_marks(cell, all_heights.filter(mark => @marks[cell].has(mark) != (mark == height)))
+}
+
+// Gives a bare cell just these marks.
+pub fn Attempt.set_marks(edit self, cell: Cell, heights: [Height]) {
+  require cell < @leaves.size
+  claim succeeds
+    == (@leaves[cell] is none
+      and every height in heights { @puzzle.given(ring_of(cell), height) > 0 })
+  claim identical(@puzzle, old @puzzle) and @leaves == old @leaves
+  claim every other in 0..@marks.size {
+    if fails or other != cell { @marks[other] == (old @marks)[other] }
+  }
+
+  claim if succeeds {
+    every height: Height { @marks[cell].has(height) == heights.has(height) }
+  }
+
+  supply = @puzzle.supply(ring_of(cell))
   if @leaves[cell] is not none { fail Refusal.has_leaf }
-  if not @puzzle.supply(ring_of(cell)).has(height) { fail Refusal.never_given }
-  @marks[cell] = all_heights.filter(mark => @marks[cell].has(mark) != (mark == height))
+  if not heights.all(height => supply.has(height)) { fail Refusal.never_given }
+  @marks[cell] = all_heights.filter(height => heights.has(height))
 }
 
 // Returns a cell's leaf to the supply, or rubs out its marks if it's bare.

@@ -3,7 +3,7 @@ import ./attempt { Stack }
 import ./deduction { Option }
 import ./outlook { Outlook }
 import ./reasons {
-  Basin, Deduction, Inflow, Link, Outflow, Reason, conclude, is_wet, rules_out, takers_of,
+  Basin, Deduction, Inflow, Link, Outflow, Reason, conclude, follow, is_wet, rules_out, takers_of,
 }
 import ./rosette { Cell, ring_of }
 import ./routes { Height, all_heights, tallest }
@@ -12,6 +12,52 @@ import ./routes { Height, all_heights, tallest }
 pub fn single_reason(outlook: Outlook, cell: Cell) -> Deduction? {
   found = supply_reasons(outlook, cell) + water_reasons(outlook, bounds_of(outlook.options()), cell)
   checked(outlook, try strongest(outlook, [], cell, found))
+}
+
+// Marks hold only heights, so what's known of the water on a cell with no clue has to be worked out
+// afresh. This gathers such links, a round at a time, until they rule out a height somewhere. It
+// returns a chain for each cell where they do.
+pub fn chains(outlook: Outlook) -> List<Deduction> {
+  var links = List<Link>(), options = outlook.options()
+  loop {
+    (bounds, known) = (bounds_of(options), links.size)
+    for cell in outlook.rosette.cells() {
+      if outlook.depths[cell] is not none { continue }
+      found = water_reasons(outlook, bounds, cell).filter(reason => reason is not :leak(_, _))
+      while most_telling(found, options[cell]) is some(reason) {
+        options[cell].retain(option => reason.allows(option.height, option.level))
+        links.push(Link { cell, reason })
+      }
+    }
+
+    cells = outlook.bare_cells().filter(cell => ended(outlook, links, cell) is not none)
+    if not cells.is_empty() or links.size == known {
+      return cells.map(cell => shortened(outlook, links, cell))
+    }
+  }
+}
+
+// The reason that leaves fewest of the options, unless none of them would remove any.
+fn most_telling(found: [Reason], options: [Option]) -> Reason? {
+  scored = found.map(reason => (options.count(it => reason.allows(it.height, it.level)), reason))
+  (count, reason) = try scored.min_by(((count, reason)) => (count, reason.grounds().size))
+  if count == options.size { none } else { reason }
+}
+
+fn ended(outlook: Outlook, chain: [Link], cell: Cell) -> List<Link>? {
+  bounds = bounds_of(try follow(outlook, chain))
+  strongest(outlook, chain, cell, water_reasons(outlook, bounds, cell))
+}
+
+// Drops each link that the cell can do without.
+fn shortened(outlook: Outlook, links: [Link], cell: Cell) -> Deduction {
+  var chain: List<Link> = links
+  for at in reverse 0..links.size {
+    link = chain.remove(at)
+    if ended(outlook, chain, cell) is none { chain.insert(at, link) }
+  }
+
+  checked(outlook, ended(outlook, chain, cell) else panic("no link that's needed was dropped"))
 }
 
 // Ends a chain with the best of the reasons, unless none of them would rule anything out.

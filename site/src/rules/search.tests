@@ -41,3 +41,22 @@ test "marks count toward the supply, and one that has run out is ruled out" {
   for height in [1, 5] { attempt.toggle_mark(6, height) }
   expect summary(attempt, 6) == ([1], [])
 }
+
+// Single reasons alone can't finish this plant.
+test "a chain has only the links that it needs" {
+  var attempt = Attempt(Plant.wild(:large, 214).puzzle())
+  while attempt.puzzle.rosette.cells().filter_map(cell => narrowing(attempt, cell)) is [first, ..] {
+    attempt.set_marks(first.cell, first.remaining)
+  }
+
+  found = chains(Outlook(attempt))
+  expect not found.is_empty()
+  for deduction in found {
+    expect deduction.links.size == 2
+    expect not deduction.ruled_out.has(attempt.puzzle.answer[deduction.cell])
+  }
+}
+
+fn narrowing(attempt: Attempt, cell: Cell) -> Deduction? {
+  if attempt.leaves[cell] is none { single_reason(Outlook(attempt), cell) } else { none }
+}
