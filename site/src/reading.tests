@@ -1,7 +1,9 @@
 // Reads the labels on the canvas from its pixels, as a sighted player does.
 import math { tau }
 import test_tabs { BrowserTab, TestColor, css }
-import ./picture/layout { board_size, clue_lift, label_scale, mark_pitch, mark_size, marks_y, verdict_at }
+import ./picture/layout {
+  board_size, clue_lift, label_scale, mark_pitch, mark_size, marks_y, verdict_at,
+}
 import ./playing { cell, wait_for_paint }
 import ./rules/rosette { Rosette }
 
@@ -85,7 +87,12 @@ pub fn are_heights_whole(tab: BrowserTab, rosette: Rosette) -> List<Bool> {
 
 // A cell's pencil marks, and then a slash and its clue if it has one. It's empty unless
 // they can all be read, and their slip shows whole.
-pub fn pencilings(tab: BrowserTab, rosette: Rosette, numbers: [Int], size: (Int, Int) = (1200, 800)) -> List<Text> {
+pub fn pencilings(
+  tab: BrowserTab,
+  rosette: Rosette,
+  numbers: [Int],
+  size: (Int, Int) = (1200, 800),
+) -> List<Text> {
   all = lenses(tab, rosette, size: size)
   numbers.map(number => all[rosette.reading_order().find(number) else panic("it's a cell")].marks())
 }
@@ -96,7 +103,9 @@ fn Lens.marks(self) -> Text {
     if not [-end, end].all(x => [-15.0, 15.0].all(y => @color(x, marks_y + y) == slip)) { continue }
     middles = List.filled_by(count, at => mark_pitch(count) * (F64(at) - F64(count - 1) / 2.0))
     digits = middles.map(x => @digit(x, marks_y, mark_size(count), slip)).join("")
-    if not digits.has('?') { return digits + Lens { ..self, y: @y - clue_lift * @scale }.clue() }
+    if not digits.has('?') {
+      return digits + Lens { ..self, y: @y - clue_lift * @scale }.clue()
+    }
   }
 
   ""

@@ -8,9 +8,16 @@ import ./wording
 pub view Supply() {
   <section class="supply" aria-label="Supply">
     <div class="lead">
-      <p class="prompt">{if hand.is_pencil_on { pencil_prompt() } else { prompt() }}</p>
+      <p class="prompt">
+        {if hand.is_pencil_on { pencil_prompt() } else { prompt() }}
+      </p>
       <label class="pencil">
-        <input type="checkbox" role="switch" checked={hand.is_pencil_on} on.change={hand.toggle_pencil()}/>
+        <input
+          type="checkbox"
+          role="switch"
+          checked={hand.is_pencil_on}
+          on.change={hand.toggle_pencil()}
+        />
         "Pencil"
       </label>
     </div>

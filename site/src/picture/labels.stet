@@ -6,7 +6,14 @@ import ./shapes { Pen, fill_oval, stroke_with, write }
 import ./tadpoles
 import ../rules/routes { Height }
 
-pub data Label { at: Point, height: Height?, is_rooted: Bool, clue: Int?, is_met: Bool?, marks: List<Height> }
+pub data Label {
+  at: Point,
+  height: Height?,
+  is_rooted: Bool,
+  clue: Int?,
+  is_met: Bool?,
+  marks: List<Height>,
+}
 
 // A cell that has a clue shows it above the height. The sizes here suit a cell whose radius is 100.
 pub fn paint(pen: Pen, labels: [Label], scale: F64, seconds: F64) {
@@ -52,7 +59,14 @@ fn paint_marks(pen: Pen, marks: [Height]) {
   pen.fill()
   stroke_with(pen, "#8a9484", 2.0)
   for at, height in marks {
-    write(pen, "{height}", pitch * (F64(at) + 0.5) - width / 2.0, marks_y, mark_size(marks.size), "#fff3b0")
+    write(
+      pen,
+      "{height}",
+      pitch * (F64(at) + 0.5) - width / 2.0,
+      marks_y,
+      mark_size(marks.size),
+      "#fff3b0",
+    )
   }
 }
 

@@ -1,4 +1,5 @@
-// What a player can see of an attempt. Deductions are made from this, so they can't go by the answer.
+// What a player can see of an attempt. Deductions are made from this, so they can't go by the
+// answer.
 import ./attempt { Attempt, Stack }
 import ./deduction { Option }
 import ./rosette { Cell, Ring, Rosette, ring_of }
@@ -20,10 +21,14 @@ pub fn Outlook.new(attempt: Attempt) -> Outlook {
   Outlook {
     rosette,
     neighbors: rosette.cells().map(cell => rosette.neighbors(cell)),
-    depths: rosette.cells().map(cell => if rosette.is_on_rim(cell) { some(0) } else { attempt.puzzle.clues[cell] }),
+    depths: rosette.cells()
+      .map(cell => if rosette.is_on_rim(cell) { some(0) } else { attempt.puzzle.clues[cell] }),
     leaves: attempt.leaves,
     choices: rosette.cells().map(cell => choices_of(attempt, cell)),
-    spares: List.filled_by(4, ring => List.filled_by(tallest, below => attempt.spare(ring, below + 1))),
+    spares: List.filled_by(
+      4,
+      ring => List.filled_by(tallest, below => attempt.spare(ring, below + 1)),
+    ),
   }
 }
 
@@ -44,20 +49,25 @@ pub fn Outlook.heights(self, cell: Cell) -> List<Height> {
   @choices[cell].filter(height => @leaves[cell] is not none or @spare(ring_of(cell), height) > 0)
 }
 
-// Where the water could stand on a leaf of this height. A tadpole may ask for more than any plant holds.
+// Where the water could stand on a leaf of this height. A tadpole may ask for more than any plant
+// holds.
 pub fn Outlook.levels(self, cell: Cell, height: Height) -> List<Int> {
   if @depths[cell] is some(depth) { return [height + depth] }
   all_heights.filter(level => level >= height).map(level => Int(level))
 }
 
 // All that each cell might turn out to be, going by that cell alone.
-pub fn Outlook.options(self) -> List<List<Option>> { @rosette.cells().map(cell => @options_of(cell)) }
+pub fn Outlook.options(self) -> List<List<Option>> {
+  @rosette.cells().map(cell => @options_of(cell))
+}
 
 fn Outlook.options_of(self, cell: Cell) -> List<Option> {
   var options = List<Option>()
   for height in @heights(cell) {
     for level in height..=tallest {
-      if @depths[cell] is none or @depths[cell] == level - height { options.push(Option { height, level }) }
+      if @depths[cell] is none or @depths[cell] == level - height {
+        options.push(Option { height, level })
+      }
     }
   }
 
