@@ -11,6 +11,7 @@
   --sunlight: #fff3b0;
   --water: #6fd6f5;
   --trouble: #ffab8a;
+  --step: #ff9de2;
   --radius: 0.7rem;
   --font-size: 0.9375rem;
   --font-heading: "Iowan Old Style", "Palatino Linotype", Palatino, Georgia, serif;
@@ -89,9 +90,10 @@ body { margin: 0; background: var(--bark); }
 
 @media (max-width: 50rem) and (orientation: portrait), (width < 40rem) {
   .game {
-    grid-template: "masthead" auto "stage" min(100vw, max(58dvh, 15rem)) "panel" auto / 100%;
+    grid-template: "masthead" auto "stage" var(--stage-height) "panel" auto / 100%;
     align-content: start;
     height: auto;
+    --stage-height: min(100vw, max(58dvh, 15rem));
     --room-under-stage: 0.5rem;
   }
 

@@ -3,9 +3,10 @@
 .tools button { gap: 0.3rem; padding-inline: 0.4rem; color: var(--faint); font-size: 0.9rem; }
 .tools .icon { width: 2.3rem; min-width: 0; }
 
-.main-buttons { display: flex; gap: 0.5rem; }
+.main-buttons { display: flex; flex-wrap: wrap; gap: 0.5rem; }
 
 .main-buttons button {
+  flex: 1 1 0;
   min-height: 3rem;
   padding-inline: 1.1rem;
   border: 0;
@@ -15,7 +16,23 @@
   font-weight: 600;
 }
 
-#rain { flex: 1; }
+#rain { flex-basis: 100%; }
 #rain:disabled { color: var(--faint); opacity: 0.75; }
 #rain:enabled { background: linear-gradient(#8be3fb, #4bbde8); color: #06304d; }
 .main-buttons button:enabled:hover { filter: brightness(1.12); }
+
+/* Where the panel doesn't all fit, as in style.css, they share one row. */
+
+@media (max-width: 50rem) and (orientation: portrait), (width < 40rem), (max-height: 40rem) {
+  .main-buttons { flex-wrap: nowrap; gap: 0.35rem; }
+
+  .main-buttons button, #rain {
+    flex: 1 1 auto;
+    gap: 0.3rem;
+    min-height: 2.75rem;
+    padding: 0 0.5rem;
+    font-size: 0.92rem;
+    line-height: 1.1;
+    white-space: normal;
+  }
+}

@@ -3,6 +3,7 @@ import icons { Icon }
 import ./game
 import ./hand
 import ./hint
+import ./step
 
 pub view Controls() {
   bare = game.attempt.bare_count()
@@ -51,6 +52,7 @@ pub view Controls() {
       <Icon name={icons.route}/>
       if hint.traced is none { "Hint" } else { "Next hint" }
     </button>
+    <button on.click={step.show()}><Icon name={icons.footprints}/>"Show a step"</button>
     <button id="rain" disabled={bare > 0} on.click={hand.ask_for_rain()}>
       <Icon name={icons.cloud_rain}/>
       if bare > 0 { "{bare.with_noun("leaf", "leaves")} to place" } else { "Let it rain" }

@@ -9,6 +9,7 @@ import ./rules/plants { Plant }
 import ./rules/progress { Progress }
 import ./rules/rosette { Cell }
 import ./rules/routes { Height }
+import ./rules/steps { Step }
 import ./rules/water
 import ./sound
 
@@ -108,6 +109,13 @@ pub fn toggle_mark(cell: Cell, height: Height) {
 pub fn swap(a: Cell, b: Cell) {
   var next = @attempt
   next.swap(a, b)
+  move_on_to(next)
+}
+
+pub fn make(step: Step) {
+  var next = @attempt
+  step.make(edit next) catch _ { panic("a step is never refused") }
+  if step.leaf() is some(height) { sound.leaf(height) }
   move_on_to(next)
 }
 

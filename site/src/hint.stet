@@ -4,6 +4,7 @@ import ./game
 import ./hand
 import ./rules/findings { Finding }
 import ./rules/rosette { Cell }
+import ./step
 
 pub var traced: Cell? = none
 
@@ -36,6 +37,7 @@ pub fn show_next() {
 
 // The player may have scrolled away from the plant or the words, if only to reach a button.
 fn show(clue: Cell?) {
+  step.close()
   @traced = clue
   Window.scroll_into_view("board")
   Window.scroll_into_view("hint-words")
@@ -52,6 +54,10 @@ pub fn follow(cell: Cell) {
 task explain_the_rain {
   restart on game.weather
 
-  if game.weather == :raining { close() }
+  if game.weather == :raining {
+    close()
+    step.close()
+  }
+
   if game.weather == :settled and not game.is_won { show(@clues_by_urgency.first()) }
 }

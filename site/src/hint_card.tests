@@ -1,40 +1,17 @@
-import test_tabs { BoundingBox, BrowserTab, css, wait }
+import test_tabs { BrowserTab, css, wait }
 import ./playing {
   answer_to, cell, leaky, let_it_rain, notice, open_calm, open_saved, set_leaves, window_sizes,
 }
 import ./rules/plants { Plant }
+import ./screens { Screen, is_within }
 
 with test_tabs
-
-// A tab, and the part of its page that shows without any more scrolling.
-data Screen { tab: BrowserTab, window: BoundingBox }
-
-fn Screen.new(tab: BrowserTab, size: (Int, Int)) -> Screen {
-  tab.resize(size.0, size.1)
-  Screen { tab, window: BoundingBox { x: 0.0, y: 0.0, width: F64(size.0), height: F64(size.1) } }
-}
-
-fn is_within(inner: BoundingBox, outer: BoundingBox) -> Bool {
-  outer.x <= inner.x
-    and inner.x + inner.width <= outer.x + outer.width
-    and outer.y <= inner.y
-    and inner.y + inner.height <= outer.y + outer.height
-}
-
-// Beside the plant the panel scrolls by itself, and hides what's outside its own box.
-fn Screen.shows_in_panel(self, box: BoundingBox) -> Bool {
-  is_within(box, @window) and is_within(box, @tab.bounding_box(css(".panel")))
-}
 
 // The hint's title and its sentence, leaving out either unless it's wholly in view.
 fn Screen.words(self) -> List<Text> {
   [css(".hint h3"), css(".hint p")]
     .filter(part => @shows_in_panel(@tab.bounding_box(part)))
     .flat_map(part => @tab.texts(part))
-}
-
-fn Screen.cell_count(self) -> Int {
-  @tab.bounding_boxes(css("#board button")).count(box => is_within(box, @window))
 }
 
 fn Screen.way_to_next_hint(self) -> Text? {
@@ -82,8 +59,6 @@ fn open_in_rising_order(plant: Plant) -> BrowserTab {
 
   open_saved(plant, heights)
 }
-
-fn Screen.scroll_to_the_end(self) { @tab.scroll_by(css(".legend"), 0.0, 2000.0) }
 
 fn Screen.expect_readable_hint(self) {
   expect @words().size == 2

@@ -6,14 +6,16 @@ import ./hand
 import ./hint
 import ./rules/rosette { Direction }
 import ./rules/routes { Height }
+import ./step
 
-pub type Action = take_back | pencil | let_go | hint | rain | undo | redo
+pub type Action = take_back | pencil | let_go | hint | step | rain | undo | redo
 
 pub const commands: List<Command<Action>> = [
   Command { id: :take_back, label: "Take the leaf back, or rub out the marks", keys: "backspace" },
   Command { id: :pencil, label: "Turn Pencil on or off", keys: "p" },
-  Command { id: :let_go, label: "Let go, and close the hint", keys: "escape" },
+  Command { id: :let_go, label: "Let go, and close the hint or step", keys: "escape" },
   Command { id: :hint, label: "Hint", keys: "h" },
+  Command { id: :step, label: "Show a step", keys: "s" },
   Command { id: :rain, label: "Let it rain", keys: "r" },
   Command { id: :undo, label: "Undo", keys: "mod+z" },
   Command { id: :redo, label: "Redo", keys: "mod+shift+z" },
@@ -42,8 +44,10 @@ fn run(command: Action) {
       drag.cancel()
       hand.let_go()
       hint.close()
+      step.close()
     }
     :hint => hint.show_next()
+    :step => step.show()
     :rain => hand.ask_for_rain()
     :undo => game.step_back()
     :redo => game.step_forward()

@@ -7,6 +7,7 @@ import ./hint
 import ./picture/frame
 import ./picture/scene { Scene }
 import ./rules/rosette { Rosette }
+import ./step
 
 pub fn animate(canvas: HTMLCanvasElement) {
   pen = canvas.get_context("2d") else return
@@ -53,6 +54,8 @@ fn current_scene(is_calm: Bool, seconds: F64) -> Scene {
     outcomes: game.outcomes,
     traced: hint.traced,
     trace: hint.finding,
+    stepped: step.shown?.cell(),
+    grounds: step.shown?.grounds() else [],
     selected: hand.selected,
     open_ring: drag.carried?.ring else hand.held?.ring,
     seconds: if is_calm { 0.0 } else { seconds },

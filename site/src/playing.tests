@@ -7,8 +7,10 @@
 //          14  13  12            .   6!  5!
 import json
 import test_tabs { BrowserTab, TestColor, css, open_blank_tab, wait }
+import ./rules/attempt { Attempt }
 import ./rules/plants { Plant }
 import ./rules/progress { Progress, SavedPlant }
+import ./rules/steps { next_step }
 
 // With motion reduced, the canvas is painted only when it changes, which keeps a test quick.
 pub fn open_calm(address: Str) -> BrowserTab {
@@ -89,6 +91,20 @@ pub fn cells_painted_wet(tab: BrowserTab) -> List<Int> {
     color = color_in(tab, number, -0.3, 0.05)
     color.b > 150 and color.b > color.r + 80
   })
+}
+
+// Takes steps until the next is a chain of this many links, and opens the plant as it is then.
+pub fn open_before_chain(plant: Plant, links: Int) -> BrowserTab {
+  var attempt = Attempt(plant.puzzle())
+  loop {
+    step = next_step(attempt, none)
+    if step is :deduced(deduction) and deduction.links.size == links { break }
+    expect step is not :rain
+    step.make(edit attempt)
+  }
+
+  heights = attempt.leaves.map(leaf => Int(leaf else 0))
+  open_saved(plant, heights, marks: attempt.marks.map(marks => marks.map(height => Int(height))))
 }
 
 pub fn answer_to(plant: Plant) -> List<Int> { plant.puzzle().answer.map(height => Int(height)) }

@@ -5,12 +5,15 @@ import ./hand
 import ./hint
 import ./hint_card { HintCard }
 import ./picker
+import ./step
+import ./step_card { StepCard }
 
 pub view Report() {
   <p class="notice" role="alert">{hand.notice}</p>
   <div class="report" role="status">
     if game.is_won { <Success/> } else if game.weather == :settled { <Shortfall/> }
     if hint.traced is some(cell) { <HintCard cell={cell}/> }
+    if step.shown is some(shown) { <StepCard shown={shown}/> }
   </div>
 }
 

@@ -3,7 +3,7 @@ import browser
 import ./foliage
 import ./frog
 import ./labels { Label }
-import ./layout { board_size, cell_radius, label_scale, perch }
+import ./layout { Point, board_size, cell_radius, label_scale, perch }
 import ./leaves
 import ./pools
 import ./scene { Scene }
@@ -47,6 +47,8 @@ pub fn paint(pen: Pen, scene: Scene) {
     for route in scene.overflows { streams.paint_overflow(pen, scene, route) }
   }
 
+  if scene.stepped is some(stepped) { outline_step(pen, scene, stepped) }
+
   // Labels go over the whole plant, so that a tall leaf never hides the one behind it.
   pen.global_alpha = 1.0 - scene.joy
   labels.paint(
@@ -72,7 +74,7 @@ fn paint_cell(pen: Pen, scene: Scene, cell: Cell) {
   }
 }
 
-// Outlines the cells that matter just now, and shades those that a hint's route doesn't cross.
+// Outlines the cells that matter just now, and shades those that a hint or a step has no use for.
 fn paint_highlight(pen: Pen, scene: Scene, cell: Cell) {
   puzzle = scene.attempt.puzzle
   (surface, radius) = (scene.surface(cell), cell_radius(puzzle.rosette))
@@ -80,9 +82,9 @@ fn paint_highlight(pen: Pen, scene: Scene, cell: Cell) {
     outline_hexagon(pen, surface, radius * 0.9)
     stroke_with(pen, "white", 6.0)
   } else if scene.trace is some(finding) and not finding.escape.route.has(cell) {
-    outline_hexagon(pen, surface, radius)
-    pen.fill_style = "rgb(6 20 15 / 0.35)"
-    pen.fill()
+    shade(pen, surface, radius)
+  } else if scene.stepped is some(stepped) and stepped != cell and not scene.grounds.has(cell) {
+    shade(pen, surface, radius)
   }
 
   if scene.selected == cell {
@@ -93,6 +95,26 @@ fn paint_highlight(pen: Pen, scene: Scene, cell: Cell) {
     outline_hexagon(pen, surface, radius * 0.9)
     stroke_with(pen, "rgb(255 243 176 / 0.8)", 4.0)
   }
+}
+
+fn shade(pen: Pen, surface: Point, radius: F64) {
+  outline_hexagon(pen, surface, radius)
+  pen.fill_style = "rgb(6 20 15 / 0.35)"
+  pen.fill()
+}
+
+// These go over the whole plant, so that a tall leaf doesn't hide the outline behind it.
+fn outline_step(pen: Pen, scene: Scene, stepped: Cell) {
+  radius = cell_radius(scene.attempt.puzzle.rosette)
+  for cell in scene.grounds {
+    outline_hexagon(pen, scene.surface(cell), radius * 0.9)
+    stroke_with(pen, "rgb(6 20 15 / 0.6)", 11.0)
+    stroke_with(pen, "white", 6.0)
+  }
+
+  outline_hexagon(pen, scene.surface(stepped), radius * 0.9)
+  stroke_with(pen, "rgb(6 20 15 / 0.6)", 18.0)
+  stroke_with(pen, "#ff9de2", 12.0)
 }
 
 // Each tadpole swims between its own cell and a wet one next to it, if there is one.

@@ -24,6 +24,9 @@ pub data Scene {
   // The cell that a hint is about, and its escape if it has one.
   traced: Cell?,
   trace: Finding?,
+  // The cell that a step is about, and those that its reason rests on.
+  stepped: Cell?,
+  grounds: List<Cell>,
   selected: Cell?,
   // The ring that the leaf in the player's hand belongs to.
   open_ring: Ring?,

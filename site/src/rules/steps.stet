@@ -56,6 +56,11 @@ pub fn Step.cell(self) -> Cell? {
   }
 }
 
+// The other cells that its reason rests on.
+pub fn Step.grounds(self) -> List<Cell> {
+  if self is :deduced(deduction) { deduction.grounds() } else { [] }
+}
+
 // The leaf that the step places, if it places one.
 pub fn Step.leaf(self) -> Height? {
   if self is :last_height(_, height) { return height }
