@@ -1,5 +1,8 @@
-import test_tabs { BrowserTab }
-import ./playing { answer_to, cell, let_it_rain, open_calm, open_saved, set_leaves, set_marks }
+import test_tabs { BrowserTab, css }
+import ./playing {
+  answer_to, cell, color_in, let_it_rain, open_calm, open_saved, set_leaves, set_marks,
+  wait_for_paint,
+}
 import ./reading { are_heights_whole, labels, pencilings, verdicts }
 import ./rules/plants { Plant }
 import ./rules/puzzle { Puzzle, all_grown }
@@ -166,4 +169,16 @@ test "marks can be read behind tall leaves, and beside each other" {
       some(depth) => "/{depth}"
     }
   })
+}
+
+test "each ring's bare cells have a color of their own, which its row of supply shares" {
+  tab = open_calm("/?plant=15")
+  wait_for_paint()
+  floors = [19, 9, 2].map(number => color_in(tab, number, 0.0, -0.1))
+  for at, floor in floors {
+    style = tab.attribute(css(".ring:nth-of-type({at + 2})"), "style") else ""
+    expect style.contains("background-color: rgb({floor.r}, {floor.g}, {floor.b})")
+    other = floors[(at + 1) % 3]
+    expect (floor.r - other.r).abs() + (floor.g - other.g).abs() + (floor.b - other.b).abs() > 80
+  }
 }

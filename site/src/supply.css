@@ -21,9 +21,14 @@
   gap: 0.3rem;
   padding: 0.2rem 0.4rem;
   border-radius: 0.8rem;
-  background: var(--well);
+  outline-width: 1px;
+  outline-offset: -3px;
   transition: box-shadow 0.15s;
 }
+
+.solid { outline-style: solid; }
+.dashed { outline-style: dashed; }
+.dotted { outline-style: dotted; outline-width: 2px; outline-offset: -4px; }
 
 .ring.active { box-shadow: inset 0 0 0 2px var(--sunlight); }
 
@@ -31,7 +36,7 @@
   display: grid;
   justify-items: center;
   gap: 0.15rem;
-  color: var(--faint);
+  color: var(--cream);
   font-size: 0.7rem;
   line-height: 1.05;
   text-align: center;

@@ -2,6 +2,7 @@
 import ./drag
 import ./game
 import ./hand { Leaf }
+import ./picture/colors { bed_of }
 import ./rules/rosette { Ring, ring_of }
 import ./wording
 
@@ -48,8 +49,9 @@ view RingSupply(ring: Ring) {
   if stacks.is_empty() { return }
 
   is_active = hand.held?.ring == ring or hand.selected.map(ring_of) == ring
+  bed = bed_of(game.rosette, ring)
 
-  <div class="ring" class.active={is_active}>
+  <div class="ring {bed.line.name}" class.active={is_active} style.background-color={bed.floor} style.outline-color={bed.edge}>
     <span class="ring-name"><RingIcon ring={ring}/>{wording.ring_name(game.rosette, ring)}</span>
     <div class="stacks">
       for stack in stacks key stack.height {

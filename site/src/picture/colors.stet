@@ -1,4 +1,5 @@
 // The picture's colors. The page's chips and charts take their leaf colors from here too.
+import ../rules/rosette { Ring, Rosette }
 
 pub data Color { red: F64, green: F64, blue: F64 }
 
@@ -29,6 +30,19 @@ const leaf_colors = [0x16302a, 0x7d2a5c, 0xb8395f, 0xe0705a, 0xe3b255, 0xa9c852,
 pub fn leaf_color(height: F64) -> Color {
   below = height.floor().to_int_clamped(0, leaf_colors.size - 2)
   rgb(leaf_colors[below]).toward(rgb(leaf_colors[below + 1]), height - F64(below))
+}
+
+pub type Line = solid | dashed | dotted
+
+// Each ring has its own floor and edge, in its bare cells and in its row of supply.
+pub table Bed | floor: Literal | edge: Literal | line: Line {
+  rim    | "#2e3466" | "#9aa2e6" | :dashed
+  middle | "#174a36" | "#7fc7a0" | :solid
+  inner  | "#573419" | "#e0ad78" | :dotted
+}
+
+pub fn bed_of(rosette: Rosette, ring: Ring) -> Bed {
+  if ring == rosette.rim { :rim } else if ring == 2 { :middle } else { :inner }
 }
 
 pub const ink = "#10201a"

@@ -1,6 +1,6 @@
 // The cells of the rosette. Each is a column as tall as its leaf, or a hollow if it's still bare.
 import browser
-import ./colors { Color, leaf_color, rgb }
+import ./colors { Bed, Color, bed_of, leaf_color }
 import ./layout { Point, bearing, cell_radius, center, rise, tilt }
 import ./shapes { Pen, corners, outline_hexagon, outline_polygon, stroke_with }
 import ../rules/rosette { Cell, Rosette, ring_of }
@@ -11,7 +11,7 @@ const fit = 0.975
 pub fn paint(pen: Pen, rosette: Rosette, cell: Cell, height: F64) {
   radius = cell_radius(rosette) * fit
   top = center(rosette, cell, height)
-  if height < 0.05 { return paint_hollow(pen, cell, top, radius) }
+  if height < 0.05 { return paint_hollow(pen, bed_of(rosette, ring_of(cell)), top, radius) }
 
   color = leaf_color(height)
   paint_wall(pen, top, radius, height, rise(rosette), color)
@@ -22,15 +22,19 @@ pub fn paint(pen: Pen, rosette: Rosette, cell: Cell, height: F64) {
   paint_blade(pen, cell, top, radius, color)
 }
 
-// Alternate rings have different floors, so that it's plain which ring a bare cell is in.
-fn paint_hollow(pen: Pen, cell: Cell, floor: Point, radius: F64) {
-  color = rgb(if ring_of(cell) % 2 == 0 { 0x1b4034 } else { 0x2c2f42 })
+fn paint_hollow(pen: Pen, bed: Bed, floor: Point, radius: F64) {
   outline_hexagon(pen, floor, radius * 0.97)
-  pen.fill_style = color.css()
+  pen.fill_style = bed.floor
   pen.fill()
   outline_hexagon(pen, floor, radius * 0.84)
-  pen.set_line_dash([radius * 0.07, radius * 0.1])
-  stroke_with(pen, color.lighter(0.4).css(), 2.5)
+  dashes: List<F64> = match bed.line {
+    :solid => []
+    :dashed => [radius * 0.16, radius * 0.12]
+    :dotted => [0.0, radius * 0.12]
+  }
+
+  pen.set_line_dash(dashes)
+  stroke_with(pen, bed.edge, if bed.line == :dotted { 4.5 } else { 2.5 })
   pen.set_line_dash(List<F64>())
 }
 
