@@ -18,7 +18,7 @@
 
 #rain { flex-basis: 100%; }
 #rain:disabled { color: var(--faint); opacity: 0.75; }
-#rain:enabled { background: linear-gradient(#8be3fb, #4bbde8); color: #06304d; }
+#rain.bright { background: linear-gradient(#8be3fb, #4bbde8); color: #06304d; }
 .main-buttons button:enabled:hover { filter: brightness(1.12); }
 
 /* Where the panel doesn't all fit, as in style.css, they share one row. */

@@ -112,3 +112,15 @@ test "with full motion, the pool fills gradually while it rains" {
   wait(4s)
   expect cells_painted_wet(tab).has(0)
 }
+
+test "Let it rain is bright only while it's the way to go on" {
+  tab = open_calm("/?plant=4")
+  bright = css("#rain.bright")
+  set_leaves(tab, leaky)
+  let_it_rain(tab)
+  expect tab.count(bright) == 1
+  tab.drag(cell(8), cell(14))
+  expect tab.count(bright) == 1
+  let_it_rain(tab)
+  expect tab.count(bright) == 0 and tab.is_enabled("Let it rain") and tab.is_visible("Next plant")
+}
