@@ -86,11 +86,12 @@ body { margin: 0; background: var(--bark); }
 .intro h2 { font-family: var(--font-heading); font-size: 1.75rem; line-height: 1.15; }
 .lesson { margin-top: 0.3rem; color: var(--faint); line-height: 1.45; }
 
-/* On a tall or narrow one the supply comes straight under the plant, and the lesson comes last. */
+/* On a tall or narrow one the supply comes straight under the plant, and the lesson comes last,
+   unless app.stet puts it above the plant. */
 
 @media (max-width: 50rem) and (orientation: portrait), (width < 40rem) {
   .game {
-    grid-template: "masthead" auto "stage" var(--stage-height) "panel" auto / 100%;
+    grid-template: "masthead" auto "intro" auto "stage" var(--stage-height) "panel" auto / 100%;
     align-content: start;
     height: auto;
     --stage-height: min(100vw, max(58dvh, 15rem));
@@ -102,6 +103,20 @@ body { margin: 0; background: var(--bark); }
   .masthead h1 { font-size: 1rem; line-height: 1; }
   .intro { order: 1; margin-top: 0.4rem; }
   .intro h2 { font-size: 1.35rem; }
+
+  /* There it takes some of its room from the foliage. */
+  .game > .intro {
+    z-index: 1;
+    grid-area: intro;
+    margin: 0 0 calc(-0.075 * var(--stage-height));
+    padding: 0.2rem 0.7rem 0.3rem;
+    background: var(--bark);
+  }
+
+  .game > .intro hgroup { display: flex; align-items: baseline; gap: 0.5rem; }
+  .game > .intro hgroup p { font-size: 0.7rem; }
+  .game > .intro h2 { font-size: 1rem; }
+  .game > .intro .lesson { margin: 0; font-size: 0.85rem; line-height: 1.25; }
 }
 
 @media (max-height: 32rem) {

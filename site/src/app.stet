@@ -25,15 +25,28 @@ task follow_address {
   game.open(plant)
 }
 
+// Whether the panel is under the plant, as in style.css, in a window with some height to spare.
+var is_tall_and_narrow = false
+
+task follow_window {
+  loop {
+    @is_tall_and_narrow = Window.matches_media(
+      "(max-width: 50rem) and (orientation: portrait), (width < 40rem)"
+    ) and Window.matches_media("(height > 32rem)")
+    await Window.wait_for(["resize"])
+  }
+}
+
 view Page() {
+  // Above the plant, a lesson is on the first screen, and doesn't part the plant from the supply.
+  is_lesson_on_top = @is_tall_and_narrow and game.plant is :on_trail(_)
+
   <main class="game dark" on.keydown={keyboard.press(event)}>
     <Masthead/>
+    if is_lesson_on_top { <Intro/> }
     <Board/>
     <div class="panel">
-      <div class="intro">
-        <hgroup><p>{game.plant.caption()}</p><h2>{game.plant.title()}</h2></hgroup>
-        <p class="lesson">{game.plant.lesson()}</p>
-      </div>
+      if not is_lesson_on_top { <Intro/> }
       if game.weather == :dry { <Supply/> }
       <Controls/>
       <Report/>
@@ -42,4 +55,11 @@ view Page() {
     <CarriedLeaf/>
     <Tooltips/>
   </main>
+}
+
+view Intro() {
+  <div class="intro">
+    <hgroup><p>{game.plant.caption()}</p><h2>{game.plant.title()}</h2></hgroup>
+    <p class="lesson">{game.plant.lesson()}</p>
+  </div>
 }

@@ -1,5 +1,9 @@
 import test_tabs { BrowserTab, TestColor, css, open_blank_tab, open_tab, wait }
-import ./playing { cell, color_in, notice, open_calm, stack, wait_for_paint, window_sizes }
+import ./playing {
+  answer_to, cell, color_in, let_it_rain, notice, open_calm, open_saved, stack, wait_for_paint,
+  window_sizes,
+}
+import ./rules/plants { whole_trail }
 
 with test_tabs
 
@@ -121,4 +125,25 @@ test "in any window, a notice can be seen with the plant, and covers no cell or 
     is_beside = box.x + box.width <= shown.x or shown.x + shown.width <= box.x
     expect is_beside or box.y + box.height <= shown.y or shown.y + shown.height <= box.y
   }
+}
+
+test "on a phone, each trail plant opens with its lesson and every cell in view" {
+  set_time_limit(120s)
+  tab = open_calm("/")
+  tab.resize(375, 667)
+  for plant in whole_trail() {
+    tab.visit("/?plant={plant.name()}")
+    expect tab.texts(css(".lesson")) == [plant.lesson()]
+    expect is_in_window(tab, css(".intro"), 667) and is_in_window(tab, css("#board"), 667)
+  }
+}
+
+test "on a phone, the next plant's lesson is in view however far the page was scrolled" {
+  tab = open_saved(:on_trail(4), answer_to(:on_trail(4)))
+  tab.resize(375, 667)
+  let_it_rain(tab)
+  tab.scroll_by(css(".legend"), 0.0, 2000.0)
+  expect not is_in_window(tab, css(".intro"), 667)
+  tab.click("Next plant")
+  expect tab.texts(css("h2")) == ["Two terraces"] and is_in_window(tab, css(".intro"), 667)
 }

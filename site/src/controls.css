@@ -25,10 +25,10 @@
 
 @media (max-width: 50rem) and (orientation: portrait), (width < 40rem), (max-height: 40rem) {
   .main-buttons { flex-wrap: nowrap; gap: 0.35rem; }
+  .main-buttons :global(svg) { display: none; }
 
   .main-buttons button, #rain {
     flex: 1 1 auto;
-    gap: 0.3rem;
     min-height: 2.75rem;
     padding: 0 0.5rem;
     font-size: 0.92rem;
