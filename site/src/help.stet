@@ -23,10 +23,18 @@ pub view Help(on.close) {
         <b>"Each ring uses exactly its supply."</b>
         " Choose a cell and a leaf in either order, or drag. Drag one leaf onto another to swap them. A leaf whose number is on a dark disk is rooted, and stays put."
       </li>
+      <li>
+        <b>"Pencil keeps your notes."</b>
+        " While it's on, giving a bare cell a height adds that mark, or removes it. Marks mean “one of these”, and never change the water. A leaf covers them, and Take back on a bare cell rubs them out."
+      </li>
+      <li>
+        <b>"Show a step explains one deduction."</b>
+        " It starts from the cell that you've chosen if it can, and points out any mistake first. Its cell is outlined in pink, and those that its reason rests on in white. Nothing changes until you press Do it."
+      </li>
     </ul>
     <details>
       <summary>"Keys"</summary>
-      <p>"The arrow keys choose a cell, and 1 to 6 give it a leaf."</p>
+      <p>"The arrow keys choose a cell, and 1 to 6 give it a leaf, or a mark if Pencil is on."</p>
       <shortcuts.Sheet commands={keyboard.commands}/>
     </details>
     <footer><button class="primary" on.click={on.close()}>"Got it"</button></footer>

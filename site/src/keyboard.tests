@@ -42,3 +42,13 @@ test "tabbing onto the plant selects a cell, so that a height can be typed at on
   tab.press("4")
   expect tab.name_of(cell(7)) == "Rim 1: height 4"
 }
+
+test "the help explains Pencil and Show a step, and lists their keys" {
+  tab = open_calm("/?plant=4")
+  tab.click("How to play")
+  expect tab.is_visible("Pencil keeps your notes.")
+    and tab.is_visible("Show a step explains one deduction.")
+  tab.click("Keys")
+  expect tab.has_text(css(".shortcuts"), "Turn Pencil on or off")
+    and tab.has_text(css(".shortcuts"), "Show a step")
+}
