@@ -53,7 +53,12 @@ pub view Controls() {
       if hint.traced is none { "Hint" } else { "Next hint" }
     </button>
     <button on.click={step.show()}><Icon name={icons.footprints}/>"Show a step"</button>
-    <button id="rain" class.bright={bare == 0 and not game.is_won} disabled={bare > 0} on.click={hand.ask_for_rain()}>
+    <button
+      id="rain"
+      class.bright={bare == 0 and not game.is_won}
+      disabled={bare > 0}
+      on.click={hand.ask_for_rain()}
+    >
       <Icon name={icons.cloud_rain}/>
       if bare > 0 { "{bare.with_noun("leaf", "leaves")} to place" } else { "Let it rain" }
     </button>

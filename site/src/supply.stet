@@ -51,7 +51,12 @@ view RingSupply(ring: Ring) {
   is_active = hand.held?.ring == ring or hand.selected.map(ring_of) == ring
   bed = bed_of(game.rosette, ring)
 
-  <div class="ring {bed.line.name}" class.active={is_active} style.background-color={bed.floor} style.outline-color={bed.edge}>
+  <div
+    class="ring {bed.line.name}"
+    class.active={is_active}
+    style.background-color={bed.floor}
+    style.outline-color={bed.edge}
+  >
     <span class="ring-name"><RingIcon ring={ring}/>{wording.ring_name(game.rosette, ring)}</span>
     <div class="stacks">
       for stack in stacks key stack.height {

@@ -36,9 +36,9 @@ pub type Line = solid | dashed | dotted
 
 // Each ring has its own floor and edge, in its bare cells and in its row of supply.
 pub table Bed | floor: Literal | edge: Literal | line: Line {
-  rim    | "#2e3466" | "#9aa2e6" | :dashed
-  middle | "#174a36" | "#7fc7a0" | :solid
-  inner  | "#573419" | "#e0ad78" | :dotted
+  rim         | "#2e3466"      | "#9aa2e6"     | :dashed
+  middle      | "#174a36"      | "#7fc7a0"     | :solid
+  inner       | "#573419"      | "#e0ad78"     | :dotted
 }
 
 pub fn bed_of(rosette: Rosette, ring: Ring) -> Bed {

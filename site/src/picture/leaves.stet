@@ -11,7 +11,9 @@ const fit = 0.975
 pub fn paint(pen: Pen, rosette: Rosette, cell: Cell, height: F64) {
   radius = cell_radius(rosette) * fit
   top = center(rosette, cell, height)
-  if height < 0.05 { return paint_hollow(pen, bed_of(rosette, ring_of(cell)), top, radius) }
+  if height < 0.05 {
+    return paint_hollow(pen, bed_of(rosette, ring_of(cell)), top, radius)
+  }
 
   color = leaf_color(height)
   paint_wall(pen, top, radius, height, rise(rosette), color)
