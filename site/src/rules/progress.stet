@@ -4,7 +4,7 @@ import ./attempt { Attempt }
 import ./plants { Plant, from_name, whole_trail, wild_names_read_back }
 import ./puzzle { Puzzle, all_grown }
 import ./rosette { ring_of }
-import ./routes { Height, tallest }
+import ./routes { Height, all_heights }
 import ./tally { changes_by_one, fewer_leaves_count_less, tally }
 
 // A height of 0 is a bare cell. A plant stays raised once the rain has met all its clues.
@@ -21,7 +21,7 @@ pub data Progress { plants: Map<Text, SavedPlant> = Map() }
 pub Progress is Json
 
 pub fn Progress.keep(edit self, plant: Plant, attempt: Attempt) {
-  claim @holds(plant, attempt)
+  claim @holds(plant, attempt) and @holds_marks(plant, attempt)
   claim @is_raised(plant) == old @is_raised(plant)
   claim agrees_elsewhere(self, old self, plant)
   claim @plants.keys().last() == plant.name()
@@ -116,15 +116,22 @@ pub fn Progress.unfinished(self) -> List<Unfinished> {
 pub fn Progress.resume(self, plant: Plant, take puzzle: Puzzle) -> Attempt {
   claim identical(result.puzzle, old puzzle)
 
-  // An attempt that was kept comes back with every leaf where it was.
+  // An attempt that was kept comes back with every leaf and every mark where it was.
+  claim every kept: Attempt {
+    if identical(kept.puzzle, old puzzle) and @holds_marks(plant, kept) {
+      have_same_marks(result, kept)
+    }
+  }
+
   claim every kept: Attempt {
     if identical(kept.puzzle, old puzzle) and @holds(plant, kept) { result.leaves == kept.leaves }
   }
 
   saved = @plants.get(plant.name()) else return Attempt(puzzle)
   var attempt = with_marks(puzzle, saved.marks)
+  spec marked = attempt.marks
   for cell in 0..attempt.puzzle.rosette.cell_count {
-    invariant identical(attempt.puzzle, old puzzle)
+    invariant identical(attempt.puzzle, old puzzle) and attempt.marks == marked
     invariant every kept: Attempt {
       if identical(kept.puzzle, old puzzle) and @holds(plant, kept) {
         every other, leaf in attempt.leaves {
@@ -153,17 +160,50 @@ pub fn Progress.resume(self, plant: Plant, take puzzle: Puzzle) -> Attempt {
 }
 
 fn with_marks(take puzzle: Puzzle, marks: [List<Int>]) -> Attempt {
-  var attempt = Attempt(puzzle)
-  for cell in 0..attempt.puzzle.rosette.cell_count {
-    marked = marks.get(cell) else break
-    for height in 1..tallest + 1 {
-      if marked.has(height) {
-        attempt.toggle_mark(cell, height) catch _ { continue }
-      }
+  claim identical(result.puzzle, old puzzle)
+  claim every cell, leaf in result.leaves { (leaf is not none) == result.puzzle.is_rooted[cell] }
+  claim every kept: Attempt {
+    if identical(kept.puzzle, old puzzle) and lists_marks(marks, kept) {
+      have_same_marks(result, kept)
     }
   }
 
+  var attempt = Attempt(puzzle)
+  spec rooted_leaves = attempt.leaves
+  for cell in 0..min(attempt.leaves.size, marks.size) {
+    invariant identical(attempt.puzzle, old puzzle) and attempt.leaves == rooted_leaves
+    invariant every kept: Attempt {
+      if identical(kept.puzzle, old puzzle) and lists_marks(marks, kept) {
+        every other in 0..attempt.marks.size {
+          every height: Height {
+            attempt.marks[other].has(height) == (other < cell and kept.marks[other].has(height))
+          }
+        }
+      }
+    }
+
+    supply = attempt.puzzle.supply(ring_of(cell))
+    heights = all_heights.filter(height => marks[cell].has(height) and supply.has(height))
+    attempt.set_marks(cell, heights) catch _ { continue }
+  }
+
   attempt
+}
+
+spec fn Progress.holds_marks(self, plant: Plant, attempt: Attempt) -> Bool {
+  @plants.get(plant.name()) is some(saved) and lists_marks(saved.marks, attempt)
+}
+
+spec fn lists_marks(saved: [List<Int>], attempt: Attempt) -> Bool {
+  saved.size == attempt.marks.size and every cell, marks in attempt.marks {
+    every height: Height { saved[cell].has(height) == marks.has(height) }
+  }
+}
+
+spec fn have_same_marks(a: Attempt, b: Attempt) -> Bool {
+  a.marks.size == b.marks.size and every cell, marks in a.marks {
+    every height: Height { marks.has(height) == b.marks[cell].has(height) }
+  }
 }
 
 spec fn Progress.holds(self, plant: Plant, attempt: Attempt) -> Bool {

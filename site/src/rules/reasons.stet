@@ -2,10 +2,12 @@
 // number that its words will use. Finding one is left to search.stet, which nothing here has to
 // trust.
 import ./attempt { Stack }
-import ./deduction { Option }
+import ./deduction { Option, is_at_rest, is_noted }
 import ./outlook { Outlook }
 import ./rosette { Cell, ring_of, touches }
-import ./routes { Height, tallest }
+import ./routes { Height, all_heights, tallest }
+
+part validity
 
 // A pool that reaches a cell. The route leads back from the cell to one that's sure to be wet, and
 // nothing on it could hold the pool back. `levels` are those that the pool could have.
@@ -72,7 +74,18 @@ pub fn is_wet(option: Option) -> Bool { option.level > option.height }
 
 // Whether all that the link's reason says is so, for any of the options that the cells still have.
 fn holds(outlook: Outlook, options: [List<Option>], link: Link) -> Bool {
+  require options.size == outlook.rosette.cell_count
+  claim every truth: List<Option> {
+    if result and outlook.admits(truth) and is_noted(options, truth) { is_true(link, truth) }
+  } by {
+    if result and outlook.admits(truth) and is_noted(options, truth) {
+      if link.reason is :shut_in(basin) { stays_in(outlook.rosette, truth, basin, none) }
+      if link.reason is :only_way(_, basin) { stays_in(outlook.rosette, truth, basin, link.cell) }
+    }
+  }
+
   cell = link.cell
+  if cell >= options.size { return false }
   match link.reason {
     :too_deep => true
     :spoken_for(stacks, takers) => are_spoken_for(outlook, cell, stacks, takers)
@@ -96,21 +109,70 @@ fn holds(outlook: Outlook, options: [List<Option>], link: Link) -> Bool {
 
 // The other bare cells of the ring that can only have these heights.
 pub fn takers_of(outlook: Outlook, cell: Cell, heights: [Height]) -> List<Cell> {
-  outlook.bare_cells().filter(other => {
-    other != cell
-      and ring_of(other) == ring_of(cell)
-      and outlook.heights(other).all(height => heights.has(height))
-  })
+  claim every truth: List<Option> {
+    if outlook.admits(truth) {
+      result.size <= range_list(0, truth.size).count(
+        other => other != cell and takes_one_of(outlook, truth, ring_of(cell), heights, other)
+      )
+    }
+  }
+
+  var takers = List<Cell>()
+  for next in 0..outlook.rosette.cell_count {
+    invariant every truth: List<Option> {
+      if outlook.admits(truth) {
+        takers.size <= range_list(0, next).count(
+          other => other != cell and takes_one_of(outlook, truth, ring_of(cell), heights, other)
+        )
+      }
+    }
+
+    if is_taker(outlook, cell, heights, next) { takers.push(next) }
+  }
+
+  takers
+}
+
+fn is_taker(outlook: Outlook, cell: Cell, heights: [Height], other: Cell) -> Bool {
+  require other < outlook.rosette.cell_count
+  claim every truth: List<Option> {
+    if result and outlook.admits(truth) {
+      other != cell and takes_one_of(outlook, truth, ring_of(cell), heights, other)
+    }
+  }
+
+  other != cell
+    and outlook.leaves[other] is none
+    and ring_of(other) == ring_of(cell)
+    and outlook.heights(other).all(height => heights.has(height))
 }
 
 fn are_spoken_for(outlook: Outlook, cell: Cell, stacks: [Stack], takers: [Cell]) -> Bool {
+  require cell < outlook.rosette.cell_count
+  claim every truth: List<Option> {
+    if result and outlook.admits(truth) {
+      not stacks.any(stack => stack.height == truth[cell].height)
+    }
+  } by {
+    if result and outlook.admits(truth) {
+      none_to_spare(outlook, truth, cell, stacks.map(stack => stack.height), takers)
+    }
+  }
+
+  heights = stacks.map(stack => stack.height)
   outlook.leaves[cell] is none
     and stacks.all(stack => stack.left == outlook.spare(ring_of(cell), stack.height))
-    and takers == takers_of(outlook, cell, stacks.map(stack => stack.height))
-    and takers.size == stacks.sum(stack => stack.left)
+    and takers == takers_of(outlook, cell, heights)
+    and takers.size == all_heights.sum(height => if heights.has(height) {
+      outlook.spare(ring_of(cell), height)
+    } else {
+      0
+    })
 }
 
 fn leads_from(cell: Cell, route: [Cell]) -> Bool {
+  claim result == is_route_from(cell, route)
+
   for at, next in route {
     if not touches(if at == 0 { cell } else { route[at - 1] }, next) { return false }
   }
@@ -119,6 +181,16 @@ fn leads_from(cell: Cell, route: [Cell]) -> Bool {
 }
 
 fn flows_in(options: [List<Option>], cell: Cell, inflow: Inflow) -> Bool {
+  require cell < options.size <= 37
+  claim every truth: List<Option> {
+    if result and is_noted(options, truth) and is_at_rest(truth) { meets(truth[cell], inflow) }
+  } by {
+    if result and is_noted(options, truth) and is_at_rest(truth) {
+      floods(truth, cell, inflow.route, inflow.lowest)
+    }
+  }
+
+  if inflow.route.any(other => other >= options.size) { return false }
   source = inflow.route.last() else return false
   leads_from(cell, inflow.route)
     and options[source].all(
@@ -128,6 +200,18 @@ fn flows_in(options: [List<Option>], cell: Cell, inflow: Inflow) -> Bool {
 }
 
 fn flows_out(options: [List<Option>], cell: Cell, outflow: Outflow) -> Bool {
+  require cell < options.size <= 37
+  claim every truth: List<Option> {
+    if result and is_noted(options, truth) and is_at_rest(truth) {
+      not is_wet(truth[cell]) or truth[cell].level <= outflow.ceiling
+    }
+  } by {
+    if result and is_noted(options, truth) and is_at_rest(truth) {
+      drains(truth, cell, outflow.route, outflow.ceiling)
+    }
+  }
+
+  if outflow.route.any(other => other >= options.size) { return false }
   end = outflow.route.last() else return false
   leads_from(cell, outflow.route)
     and options[end].all(it => it.level <= outflow.ceiling)
@@ -137,6 +221,12 @@ fn flows_out(options: [List<Option>], cell: Cell, outflow: Outflow) -> Bool {
 }
 
 fn is_walled(outlook: Outlook, options: [List<Option>], basin: Basin, gap: Cell? = none) -> Bool {
+  require options.size == outlook.rosette.cell_count
+  claim every truth: List<Option> {
+    if result and is_noted(options, truth) { is_closed(outlook.rosette, truth, basin, gap) }
+  }
+
+  if basin.cells.any(cell => cell >= options.size) { return false }
   basin.walls.all(wall => options[wall].all(it => it.level > basin.level))
     and basin.cells.all(cell => {
       not outlook.rosette.is_on_rim(cell)
@@ -149,8 +239,21 @@ fn is_walled(outlook: Outlook, options: [List<Option>], basin: Basin, gap: Cell?
 // The options that are left after a chain, or none if one of its links doesn't follow from those
 // before.
 pub fn follow(outlook: Outlook, links: [Link]) -> List<List<Option>>? {
+  claim every truth: List<Option> {
+    if result is not none and outlook.admits(truth) {
+      every link in links { is_true(link, truth) }
+    }
+  }
+
   var options = outlook.options()
-  for link in links {
+  for at, link in links {
+    invariant options.size == outlook.rosette.cell_count
+    invariant every truth: List<Option> {
+      if outlook.admits(truth) {
+        is_noted(options, truth) and every done in 0..at { is_true(links[done], truth) }
+      }
+    }
+
     if not holds(outlook, options, link) { return none }
     options[link.cell].retain(option => link.reason.allows(option.height, option.level))
   }
@@ -160,6 +263,13 @@ pub fn follow(outlook: Outlook, links: [Link]) -> List<List<Option>>? {
 
 // Whether the links leave the cell no level for a leaf of this height.
 pub fn rules_out(outlook: Outlook, links: [Link], cell: Cell, height: Height) -> Bool {
+  require cell < outlook.rosette.cell_count
+  claim every truth: List<Option> {
+    if result and outlook.admits(truth) and (every link in links { is_true(link, truth) }) {
+      truth[cell].height != height
+    }
+  }
+
   outlook.levels(cell, height).all(level => {
     links.any(link => link.cell == cell and not link.reason.allows(height, level))
   })
@@ -175,6 +285,8 @@ pub type Deduction {
 
 // It's none unless each link follows, and they rule something out at a bare cell.
 pub fn conclude(outlook: Outlook, take links: List<Link>) -> Deduction? {
+  claim if result is some(deduction) { deduction.follows_from(outlook) }
+
   cell = (try links.last()).cell
   ruled_out = outlook.choices[cell].filter(height => rules_out(outlook, links, cell, height))
   if outlook.leaves[cell] is not none or ruled_out.is_empty() or follow(outlook, links) is none {

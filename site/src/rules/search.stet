@@ -10,6 +10,8 @@ import ./routes { Height, all_heights, tallest }
 
 // The single reason that rules out most at a bare cell, and of those the one with fewest grounds.
 pub fn single_reason(outlook: Outlook, cell: Cell) -> Deduction? {
+  claim if result is some(deduction) { deduction.follows_from(outlook) }
+
   found = supply_reasons(outlook, cell) + water_reasons(outlook, bounds_of(outlook.options()), cell)
   checked(outlook, try strongest(outlook, [], cell, found))
 }
@@ -18,6 +20,8 @@ pub fn single_reason(outlook: Outlook, cell: Cell) -> Deduction? {
 // afresh. This gathers such links, a round at a time, until they rule out a height somewhere. It
 // returns a chain for each cell where they do.
 pub fn chains(outlook: Outlook) -> List<Deduction> {
+  claim every deduction in result { deduction.follows_from(outlook) }
+
   var links = List<Link>(), options = outlook.options()
   loop {
     (bounds, known) = (bounds_of(options), links.size)
@@ -51,6 +55,8 @@ fn ended(outlook: Outlook, chain: [Link], cell: Cell) -> List<Link>? {
 
 // Drops each link that the cell can do without.
 fn shortened(outlook: Outlook, links: [Link], cell: Cell) -> Deduction {
+  claim result.follows_from(outlook)
+
   var chain: List<Link> = links
   for at in reverse 0..links.size {
     link = chain.remove(at)
@@ -72,6 +78,8 @@ fn strongest(outlook: Outlook, chain: [Link], cell: Cell, found: [Reason]) -> Li
 }
 
 fn checked(outlook: Outlook, take links: List<Link>) -> Deduction {
+  claim result.follows_from(outlook)
+
   conclude(outlook, links) else panic("a reason that's found passes the check")
 }
 

@@ -14,12 +14,12 @@ spec fn is_sound(puzzle: Puzzle, options: [List<Option>]) -> Bool {
   }
 }
 
-spec fn is_noted(options: [List<Option>], truth: [Option]) -> Bool {
+pub spec fn is_noted(options: [List<Option>], truth: [Option]) -> Bool {
   options.size == truth.size and every cell, option in truth { options[cell].has(option) }
 }
 
 // All that the solver takes for granted about an answer.
-spec fn fits(puzzle: Puzzle, truth: [Option]) -> Bool {
+pub spec fn fits(puzzle: Puzzle, truth: [Option]) -> Bool {
   truth.size == puzzle.rosette.cell_count
     and (every cell, option in truth { looks_right(puzzle, cell, option) })
     and is_at_rest(truth)
@@ -36,7 +36,7 @@ spec fn looks_right(puzzle: Puzzle, cell: Cell, option: Option) -> Bool {
     and (if puzzle.clues[cell] is some(depth) { option.level == option.height + depth })
 }
 
-spec fn is_at_rest(truth: [Option]) -> Bool {
+pub spec fn is_at_rest(truth: [Option]) -> Bool {
   require truth.size <= 37
 
   every a in 0..truth.size {
@@ -65,7 +65,7 @@ spec fn count_between(heights: [Height], ring: Ring, low: Int, high: Int) -> Int
   range_list(0, heights.size).count(cell => ring_of(cell) == ring and low <= heights[cell] <= high)
 }
 
-spec fn has_ways_out(rosette: Rosette, truth: [Option]) -> Bool {
+pub spec fn has_ways_out(rosette: Rosette, truth: [Option]) -> Bool {
   opaque
 
   every cell, option in truth {
@@ -75,7 +75,7 @@ spec fn has_ways_out(rosette: Rosette, truth: [Option]) -> Bool {
   }
 }
 
-spec fn stays_below(truth: [Option], route: [Cell], level: Int) -> Bool {
+pub spec fn stays_below(truth: [Option], route: [Cell], level: Int) -> Bool {
   every cell in route { cell < truth.size and truth[cell].level <= level }
 }
 
@@ -96,13 +96,13 @@ proof fn notes_allow(puzzle: Puzzle, options: [List<Option>]) {
   }
 }
 
-spec fn is_rain_on(rosette: Rosette, leaves: [Height?], truth: [Option]) -> Bool {
+pub spec fn is_rain_on(rosette: Rosette, leaves: [Height?], truth: [Option]) -> Bool {
   leaves.size == truth.size == rosette.cell_count and every cell, option in truth {
     leaves[cell] == option.height and is_level(rosette, leaves, cell, option.level)
   }
 }
 
-spec fn rain_on(rosette: Rosette, leaves: [Height?]) -> [Option] {
+pub spec fn rain_on(rosette: Rosette, leaves: [Height?]) -> [Option] {
   require leaves.size == rosette.cell_count
 
   range_list(0, leaves.size).map(cell => Option {
@@ -128,7 +128,7 @@ spec fn can_leave_at(rosette: Rosette, leaves: [Height?], cell: Int, level: Int)
   }
 }
 
-proof fn every_cell_has_a_level(rosette: Rosette, leaves: [Height?]) {
+pub proof fn every_cell_has_a_level(rosette: Rosette, leaves: [Height?]) {
   require leaves.size == rosette.cell_count and every leaf in leaves { leaf is not none }
   claim is_rain_on(rosette, leaves, rain_on(rosette, leaves))
 
@@ -139,7 +139,7 @@ proof fn every_cell_has_a_level(rosette: Rosette, leaves: [Height?]) {
 }
 
 // The rain on an answer obeys everything that the solver takes for granted.
-proof fn rain_fits(puzzle: Puzzle, leaves: [Height?], truth: [Option]) {
+pub proof fn rain_fits(puzzle: Puzzle, leaves: [Height?], truth: [Option]) {
   require is_answer(puzzle, leaves) and is_rain_on(puzzle.rosette, leaves, truth)
   claim fits(puzzle, truth)
 
@@ -233,7 +233,7 @@ proof fn counts_as_tally(leaves: [Height?], heights: [Height]) {
 
 // ---- Matching neighbors ----
 
-spec fn lists_neighbors(rosette: Rosette, neighbors: [List<Cell>]) -> Bool {
+pub spec fn lists_neighbors(rosette: Rosette, neighbors: [List<Cell>]) -> Bool {
   neighbors.size == rosette.cell_count and every cell, around in neighbors {
     (every other in around { other < neighbors.size and touches(cell, other) })
       and every other in 0..neighbors.size {
