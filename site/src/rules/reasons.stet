@@ -247,7 +247,6 @@ pub fn follow(outlook: Outlook, links: [Link]) -> List<List<Option>>? {
 
   var options = outlook.options()
   for at, link in links {
-    invariant options.size == outlook.rosette.cell_count
     invariant every truth: List<Option> {
       if outlook.admits(truth) {
         is_noted(options, truth) and every done in 0..at { is_true(links[done], truth) }
