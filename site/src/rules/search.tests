@@ -1,5 +1,5 @@
 import ./attempt { Attempt }
-import ./plants { Plant }
+import ./plants { Plant, StopNumber }
 
 fn trail_plant(number: Int, moves: [(Int, Int)] = []) -> Attempt {
   var attempt = Attempt(Plant.on_trail(number).puzzle())
@@ -59,4 +59,64 @@ test "a chain has only the links that it needs" {
 
 fn narrowing(attempt: Attempt, cell: Cell) -> Deduction? {
   if attempt.leaves[cell] is none { single_reason(Outlook(attempt), cell) } else { none }
+}
+
+// A slow model of the plainest reasons, from the ticket's words. It looks only at the cell's own
+// ring and at neighbors that have their leaves, and returns the most heights that one rules out.
+fn most_by_plain_reasons(attempt: Attempt, cell: Cell) -> Int {
+  (puzzle, ring) = (attempt.puzzle, ring_of(cell))
+  depth = if puzzle.rosette.is_on_rim(cell) { some(0) } else { puzzle.clues[cell] }
+  left = all_heights.filter(height => attempt.spare(ring, height) > 0)
+  mine = if attempt.marks[cell].is_empty() { left } else { attempt.marks[cell] }
+  var counts: List<Int> = [mine.count(height => not left.has(height))]
+  for other in puzzle.rosette.neighbors(cell) {
+    (some(leaf), some(needs)) = (attempt.leaves[other], depth) else continue
+    theirs = if puzzle.rosette.is_on_rim(other) { 0 } else { puzzle.clues[other] else continue }
+    counts.push(mine.count(height => match (needs > 0, theirs > 0) {
+      (true, true) => height + needs != leaf + theirs
+      (true, false) => height + needs > leaf
+      (false, true) => height < leaf + theirs
+      (false, false) => false
+    }))
+  }
+
+  others =
+    puzzle.rosette.cells_of(ring).filter(other => other != cell and attempt.leaves[other] is none)
+  for bits in 1..64 {
+    set = all_heights.filter(height => (bits >> (height - 1)) & 1 == 1)
+    needy = others.count(
+      other => not attempt.marks[other].is_empty() and attempt.marks[other].all(it => set.has(it))
+    )
+    if needy == set.sum(height => attempt.spare(ring, height)) {
+      counts.push(mine.count(it => set.has(it)))
+    }
+  }
+
+  counts.max() else 0
+}
+
+// A cell gets its right leaf, or marks that include it, or nothing.
+type Progressed = placed | marked(List<Height>) | untouched
+
+test "no plain reason rules out more at a cell than the one that's found" (
+  number: StopNumber,
+  cells: [Progressed; 37],
+) {
+  set_time_limit(120s)
+  var attempt = trail_plant(number)
+  puzzle = attempt.puzzle
+  for cell in Outlook(attempt).bare_cells() {
+    match cells[cell] {
+      :placed => attempt.place(cell, puzzle.answer[cell])
+      :marked(extra) => attempt.set_marks(
+        cell,
+        puzzle.supply(ring_of(cell)).filter(it => it == puzzle.answer[cell] or extra.has(it)),
+      )
+      :untouched => {}
+    }
+  }
+
+  for cell in Outlook(attempt).bare_cells() {
+    expect summary(attempt, cell).0.size >= most_by_plain_reasons(attempt, cell)
+  }
 }
