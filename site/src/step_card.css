@@ -20,7 +20,9 @@ header button { flex: none; }
 .links { display: grid; gap: inherit; }
 p { margin: 0; line-height: 1.4; }
 .chain p { counter-increment: link; }
-.chain p::before { content: counter(link) ". "; color: var(--step); font-weight: 600; }
+
+/* Links are lettered, since a number would be taken for a height. */
+.chain p::before { content: "(" counter(link, lower-alpha) ")\a0"; color: var(--step); font-weight: 600; }
 
 /* Where the panel doesn't all fit, a step comes first in it, as a hint's words do. */
 
