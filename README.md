@@ -13,11 +13,13 @@ It's a web page written in Stet, whose pages are experimental. It has only been 
 
 - Choose a leaf and a cell in either order, or drag. Drag one leaf onto another to swap them, or off the plant to take it back. The arrow keys and 1 to 6 work too.
 - A tadpole's number is the depth that it needs, and a dry mark needs none. A cell with no clue may be wet or dry. A leaf whose number is on a dark disk is rooted.
+- **Pencil** (P) makes those same choices into marks, which mean "one of these". Take back on a bare cell rubs them out.
+- **Show a step** (S) explains one deduction, or points out a mistake, and **Do it** makes that move.
 - **Hint** traces a clue's lowest escape over the rim, from above and from the side, and follows the leaves as you change them.
 - **Let it rain** fills any complete attempt, right or wrong. Changing a leaf dries the plant again.
 - **Ask the frog** takes back one wrong leaf, or else places a right one.
 
-Your leaves are saved in the browser. The address names the plant, so you can send it to a friend. **Plants** lists the wild ones that you've begun and haven't raised.
+Your leaves and marks are saved in the browser. The address names the plant, so you can send it to a friend. **Plants** lists the wild ones that you've begun and haven't raised.
 
 ## The rules, and what's proved
 
@@ -32,17 +34,23 @@ These are proved for every plant and every arrangement. The claims are in site/s
 - **An attempt counts as solved just when it's complete and meets every clue.**
 - **Every plant has just one answer.** Every puzzle has an arrangement that meets its clues. The solver never crosses out a height that any such arrangement has, so a puzzle that it finishes has no other. The nursery is proved to keep that true for every seed, though not to finish. For the trail, the build runs the solver on each plant, and `stet prove` fails unless it finishes them all.
 - **The frog is right.** On a plant with one answer, a leaf that she takes back doesn't belong in that cell, and one that she places does. Her move is never one that's refused, and she has none just when the attempt is solved.
-- **Saving loses nothing.** An attempt that's kept is resumed with every leaf where it was. Keeping it leaves a raised plant raised, raising a plant leaves its leaves alone, and neither changes what's saved under another name. Getting that into the browser's storage and back is only tested.
+- **Marks stay as they were left.** Placing, lifting or swapping a leaf changes no mark, and marking changes no leaf, so it can't change the supply or the water, which go by the leaves. Marking a height changes just that mark, and is refused just when the cell has a leaf or its ring was given no such height.
+- **A deduction follows from what's on show, and never rules out the right leaf.** Take any arrangement that meets the clues, uses the supply, and agrees with the leaves and marks. What each link concludes about its cell is true of that arrangement, and the step's cell has a height that remains. The cells, levels and counts that a reason cites are checked on every call. Putting them into words is only tested.
+- **Mistakes come first.** A step names a wrong leaf just when there is one. Marks that it calls wrong do leave out the right height, nothing is deduced while a bare cell has such marks, and it says to let it rain only when every leaf is right.
+- **Steps can't go on for ever.** Do it is never refused, changes no other cell, and leaves its own closer to being right, which takes at most nine steps. That there's always a next step is only tested.
+- **Saving loses nothing.** An attempt that's kept is resumed with every leaf and mark where it was. Keeping it leaves a raised plant raised, raising a plant leaves its leaves and marks alone, and neither changes what's saved under another name. Getting that into the browser's storage and back is only tested.
 - **No unfinished wild plant is left off the list.** It has just the medium and large plants that are saved and not raised, and each one's name leads back to it. For an attempt that was kept, the number of leaves to place is its number of bare cells. The list's order is only tested, as is that only a move saves a plant.
 
 ## What's only tested
 
 - That a wild plant gets grown at all, has tadpoles and leaves to place, and can be finished by the solver, which never guesses. A separate search also counts the answers of the whole trail and of 77 wild plants, and finds one each.
 - That a name goes on leading to the same plant. rules/record.txt has the whole trail and 65 wild plants, four of which are also grown by the page itself. A change that spared all of those wouldn't be noticed.
+- That there's always a step to show. Steps finish all 80 plants on record, from the start and from generated positions with mistakes in them. On generated plants of any kind they cross out all that the solver does, which is why they should finish any plant that it does. One run by hand also finished 24,000 wild plants, with no chain longer than three links.
+- Which deduction is shown: the selected cell's first, the reason that rules out most, and then one that places a leaf. A slow model checks that no reason from the supply or from a placed neighbor rules out more.
 - That a route never visits a cell twice, and never climbs out of a lower pool that it crosses.
-- All that the page does and shows: drawing the stacks, the words of hints, prompts and notices, dragging, keys, undo, when it saves, and that only a right answer raises a plant.
+- All that the page does and shows: drawing the stacks, the words of hints, steps, prompts and notices, the Pencil switch, dragging, keys, undo, when it saves, and that only a right answer raises a plant.
 - That the plant is large enough to play in windows from 320 by 240 up.
-- That a notice, and a hint's words, are in view with the plant, in eight sizes of window.
+- That a notice, a hint's words, and a step with its Do it are in view with the plant, in eight sizes of window, and that each lesson of the trail is at 375 by 667.
 - What's on the canvas, which the tests read back from its pixels for a few plants:
   - every height and every tadpole's depth, by the shapes of the digits, on all three sizes of plant;
   - the word "dry" on every dry mark, by its shape;
@@ -50,11 +58,13 @@ These are proved for every plant and every arrangement. The claims are in site/s
   - that the head of one such arrow points away from the plant;
   - the streams in the same way, except in water that's 1 deep, which has their color;
   - every tick and cross, by its shape and color, and that no mark or height is partly hidden;
-  - pools, leaves and tags.
+  - rows of up to five pencil marks, beside clues and behind tall leaves, and one such row at 375 by 667;
+  - the outlines of a step's cell and of those that it rests on;
+  - pools, leaves, tags, and each ring's color.
 
 The reader of digits and of "dry" has been tried with DejaVu Sans and Liberation Sans. If your system's font gives question marks, adjust the specimens in reading.tests.
 
-The frog's picture and the falling rain have only been checked by eye. The code for the sounds runs in the tests, but nobody has listened to it.
+The frog's picture, the falling rain, the rings' edges and a row of six marks have only been checked by eye. No test times a step. In one rough run, the longest chains took no more time than a key that does nothing. The code for the sounds runs in the tests, but nobody has listened to it.
 
 ## Decisions
 
@@ -82,6 +92,10 @@ The frog's picture and the falling rain have only been checked by eye. The code 
   3. elsewhere, a cell's last height, then a single reason that places a leaf, and then any single reason;
   4. a short chain;
   5. that it's time to let it rain.
+- A single reason is one of these: the ring's leaves are used up or needed by marked cells, a pool reaches the cell, water would leak from or across it, a neighbor limits its water, it has no way out, it's another cell's only way out, or water would stand above 6. A pool or a leak may cross several cells and still be one reason. A chain is shown only when no single reason applies anywhere, and the shortest that's found comes first.
+- Do it leaves the marks under a leaf that it places. If a cell is marked with a height that has run out, that mark goes only when a step's reason covers it.
+- A step's words are placed and scrolled to as a hint's are. In a low, narrow window they're in smaller type, and a chain longer than any seen so far would scroll in its own box.
+- In a narrow window over 512 pixels high, a trail plant's title and lesson go above the plant, so that the supply stays straight under it.
 - A hint and a step replace each other. Any move, Escape or the rain closes a step. Choosing another cell doesn't, and a step never changes which cell is chosen.
 - The page uses Stet's look, icons, dialog, tooltips, shortcuts and undo. It leaves out extra/sortable, which reorders a list, since leaves are dropped on fixed cells of a canvas. It leaves out toasts, since a refusal belongs where it covers neither a cell nor the supply. It leaves out extra/data_table, since the unfinished plants are buttons in one order, with nothing to sort or filter.
 
@@ -89,8 +103,8 @@ The frog's picture and the falling rain have only been checked by eye. The code 
 
 | In site/src | What it has |
 |-|-|
-| rules/ | The rosette, water, puzzles, attempts, the solver and the nursery. soundness.stet is the solver's proof. There are no vars or views here. |
+| rules/ | The rosette, water, puzzles, attempts, the solver and the nursery. soundness.stet is the solver's proof. For a step, outlook.stet has what's on show, search.stet proposes reasons, reasons.stet checks them and steps.stet chooses one, and validity.stet and progressing.stet are their proofs. There are no vars or views here. |
 | picture/ | Painting one frame of the canvas from a `Scene` |
-| game, hand, hint, drag | The page's state, and the moves that change it |
+| game, hand, hint, step, drag | The page's state, and the moves that change it |
 | painter | The loop that turns that state into scenes |
 | the rest | The views, each with its style sheet, and the keys, words and sounds |
