@@ -86,6 +86,9 @@ The frog's picture, the falling rain, the rings' edges and a row of six marks ha
   - Marking is a move, for Undo, Start over, saving, other tabs and the list of unfinished plants. The supply, hints, the frog and the rain take no notice of marks.
   - The Pencil switch isn't saved, so it's off after a reload. Going to another plant leaves it as it is.
   - A cell that was chosen first stays chosen, so that more marks can follow. A height that was chosen first is put down after one mark, as a leaf is. Dragging from a stack places a leaf, even with Pencil on.
+- Place marks gives each bare cell that has just one mark a leaf of that height, as one move. It goes by the marks, right or wrong, and leaves them under the leaves. It doesn't change the Pencil switch or what's chosen, and doesn't start the rain.
+  - **The ticket doesn't say what happens when the marks ask for more leaves than a ring has left,** as when two cells are marked 2 and there's one 2. Each ring uses exactly its supply, so that rule wins. The leaves that there are go to the lowest-numbered of those cells, clockwise from the top, whether or not they belong there. The rest stay bare and marked, and the notice says how many.
+  - The button is disabled only while no bare cell has just one mark. If the supply has a leaf for none of them, a press says so, and isn't a move.
 - A step explains one deduction, and changes nothing until Do it, which is one move. The first of these that there is gets shown:
   1. a wrong leaf, and then a bare cell whose marks leave out its right height. Only these rest on the answer, and they don't give it away;
   2. at the selected cell, its last height, or else the single reason that rules out most;
