@@ -197,6 +197,32 @@ pub fn Attempt.visible_marks(self, cell: Cell) -> List<Height> {
   if @leaves[cell] is none { @marks[cell] } else { [] }
 }
 
+// The cell's mark, if it's bare and has just one.
+pub fn Attempt.single_mark(self, cell: Cell) -> Height? {
+  require cell < @leaves.size
+
+  [height] = @visible_marks(cell) else return none
+  height
+}
+
+pub fn Attempt.single_mark_count(self) -> Int {
+  @puzzle.rosette.cells().count(cell => @single_mark(cell) is not none)
+}
+
+// Gives each bare cell that has just one mark a leaf of that height, and returns those heights.
+// Marks can ask for more leaves than a ring has left, and then its later cells stay bare.
+pub fn Attempt.place_marks(edit self) -> List<Height> {
+  var placed = List<Height>()
+  for cell in 0..@leaves.size {
+    height = @single_mark(cell) else continue
+    if @spare(ring_of(cell), height) == 0 { continue }
+    @place(cell, height) catch _ { panic("a bare cell takes any leaf that its ring has left") }
+    placed.push(height)
+  }
+
+  placed
+}
+
 // In a complete attempt, each ring has used exactly its supply.
 pub proof fn uses_whole_supply(attempt: Attempt, ring: Ring, height: Height) {
   claim if (every leaf in attempt.leaves { leaf is not none }) {
