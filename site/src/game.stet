@@ -106,6 +106,15 @@ pub fn toggle_mark(cell: Cell, height: Height) {
   move_on_to(next)
 }
 
+// Returns how many leaves it placed.
+pub fn place_marks() -> Int {
+  var next = @attempt
+  placed = next.place_marks()
+  if placed.last() is some(height) { sound.leaf(height) }
+  move_on_to(next)
+  placed.size
+}
+
 pub fn swap(a: Cell, b: Cell) {
   var next = @attempt
   next.swap(a, b)

@@ -36,6 +36,8 @@ pub live held: Leaf? = if @choice is :leaf(leaf) and can_hold(leaf) { leaf } els
 pub live can_take_back = @selected is some(cell)
   and (game.is_movable(cell) or not game.attempt.visible_marks(cell).is_empty())
 
+pub live can_place_marks = game.attempt.single_mark_count() > 0
+
 pub fn is_in_supply(leaf: Leaf) -> Bool { game.attempt.spare(leaf.ring, leaf.height) > 0 }
 
 // A height can be marked even from a stack that has run out.
@@ -121,6 +123,16 @@ pub fn type_height(height: Height) {
   cell = @selected else return
   give(Leaf { ring: ring_of(cell), height }, cell)
   @choice = :cell(cell)
+}
+
+pub fn place_marks() {
+  if not @can_place_marks {
+    say("No bare cell has just one mark.")
+    return
+  }
+
+  placed = game.place_marks()
+  say(wording.placed_marks(placed, game.attempt.single_mark_count()))
 }
 
 pub fn ask_for_rain() {

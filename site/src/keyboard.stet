@@ -8,11 +8,12 @@ import ./rules/rosette { Direction }
 import ./rules/routes { Height }
 import ./step
 
-pub type Action = take_back | pencil | let_go | hint | step | rain | undo | redo
+pub type Action = take_back | pencil | place_marks | let_go | hint | step | rain | undo | redo
 
 pub const commands: List<Command<Action>> = [
   Command { id: :take_back, label: "Take the leaf back, or rub out the marks", keys: "backspace" },
   Command { id: :pencil, label: "Turn Pencil on or off", keys: "p" },
+  Command { id: :place_marks, label: "Place marks", keys: "m" },
   Command { id: :let_go, label: "Let go, and close the hint or step", keys: "escape" },
   Command { id: :hint, label: "Hint", keys: "h" },
   Command { id: :step, label: "Show a step", keys: "s" },
@@ -40,6 +41,7 @@ fn run(command: Action) {
   match command {
     :take_back => hand.take_back()
     :pencil => hand.toggle_pencil()
+    :place_marks => hand.place_marks()
     :let_go => {
       drag.cancel()
       hand.let_go()

@@ -14,6 +14,27 @@
   cursor: pointer;
 }
 
+/* Its words go on two lines, so that it fits beside the prompt and moves no stack down. */
+.place-marks {
+  flex: none;
+  align-self: stretch;
+  width: min-content;
+  min-height: 0;
+  padding: 0 0.45rem;
+  border: 0;
+  background: var(--well);
+  color: var(--cream);
+  font-size: 0.8rem;
+  line-height: 1.1;
+  white-space: normal;
+}
+
+/* On the narrowest phones, this keeps the prompt to two lines. */
+@media (width < 23rem) {
+  .prompt { font-size: 0.85rem; }
+  .pencil { flex-direction: column; justify-content: center; gap: 0.1rem; font-size: 0.8rem; line-height: 1; }
+}
+
 .ring {
   display: grid;
   grid-template-columns: 3.4rem 1fr;

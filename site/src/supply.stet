@@ -21,6 +21,9 @@ pub view Supply() {
         />
         "Pencil"
       </label>
+      <button class="place-marks" disabled={not hand.can_place_marks} on.click={hand.place_marks()}>
+        "Place marks"
+      </button>
     </div>
     for ring in reverse 1..=game.rosette.rim { <RingSupply ring={ring}/> }
   </section>

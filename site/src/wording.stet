@@ -55,6 +55,12 @@ pub table refusal(reason: Refusal) -> Str {
   :never_given     => "This ring was given no leaf of that height."
 }
 
+pub fn placed_marks(placed: Int, left_bare: Int) -> Text {
+  done = "Placed {placed.with_noun("leaf", "leaves")}."
+  if left_bare == 0 { return done }
+  "{done} The supply had none left for {left_bare.with_noun("marked cell", "marked cells")}."
+}
+
 pub fn describe_route(attempt: Attempt, route: [Cell]) -> Text {
   "The route: {route.map(cell => cell_name(attempt.puzzle.rosette, cell)).join(", ")}, and out"
 }
