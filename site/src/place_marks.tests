@@ -1,7 +1,11 @@
 import test_tabs { BrowserTab, css, wait }
 import ./playing {
-  cell, cells_painted_wet, let_it_rain, notice, open_calm, set_leaf, set_marks, stack, supply,
+  answer_to, cell, cells_painted_wet, let_it_rain, notice, open_calm, open_saved, set_leaf,
+  set_marks, stack, supply, window_sizes,
 }
+import ./reading { labels }
+import ./rules/plants { Plant, whole_trail }
+import ./screens { Screen, is_within }
 
 with test_tabs
 
@@ -148,4 +152,81 @@ test "one tab places the marks of both, and the other sees the leaves" {
   first.click("Undo")
   wait(1s)
   expect names(second, [7, 14]) == ["Rim 1: bare, marked 4", "Rim 8: bare, marked 2"]
+}
+
+// On a phone, the plant is as wide as the window.
+fn expect_button_with_whole_plant(screen: Screen) {
+  tab = screen.tab
+  expect screen.shows_in_panel(tab.bounding_box("Place marks"))
+  expect screen.cell_count() == tab.count(css("#board button"))
+  expect tab.bounding_box(css("#board")).width == 375.0
+}
+
+fn unfinished(tab: BrowserTab) -> List<Text> {
+  tab.click("Plants")
+  listed = tab.texts(css(".unfinished button"))
+  tab.click("Close")
+  listed
+}
+
+test "on a phone, one press fills a large plant, and the list of unfinished ones follows" {
+  set_time_limit(120s)
+  screen = Screen(open_calm("/?plant=large-3"), (375, 667))
+  tab = screen.tab
+  puzzle = Plant.wild(:large, 3).puzzle()
+  tab.press("p")
+  for number in puzzle.rosette.cells().filter(number => not puzzle.is_rooted[number]) {
+    tab.click(cell(number))
+    tab.press("{puzzle.answer[number]}")
+  }
+
+  expect_button_with_whole_plant(screen)
+  tab.click("Place marks")
+  expect notice(tab) == "Placed 22 leaves."
+  expect unfinished(tab) == ["large 3 no leaves left to place"]
+  expect labels(tab, :large).map(label => label[..1].to_int() else 0)
+    == puzzle.rosette.reading_order().map(number => Int(puzzle.answer[number]))
+  tab.click("Undo")
+  expect unfinished(tab) == ["large 3 22 leaves to place"]
+}
+
+test "on a phone, the button is in view with each trail plant, and under a hint or a step" {
+  set_time_limit(120s)
+  screen = Screen(open_calm("/"), (375, 667))
+  for plant in whole_trail() {
+    screen.tab.visit("/?plant={plant.name()}")
+    expect_button_with_whole_plant(screen)
+    for key in ["h", "s"] {
+      screen.tab.press(key)
+      expect_button_with_whole_plant(screen)
+    }
+  }
+}
+
+test "in any window, the button leaves room for each prompt, so the stacks don't move" {
+  set_time_limit(120s)
+  tab = open_saved(:on_trail(4), answer_to(:on_trail(4)))
+  _ = Screen(tab, each(window_sizes))
+  var heights = Map<Text, F64>()
+  for key in [
+    "escape", "p", "p", "up", "up", "backspace", "p", "down", "p", "down", "right", "escape", "p",
+  ] {
+    tab.press(key)
+    heights[tab.texts(css(".prompt")).join("")] = tab.bounding_box(css(".lead")).height
+  }
+
+  expect heights.size == 8 and heights.values().min() == heights.values().max()
+}
+
+test "in any window, the notice of a short supply is in view and covers no cell or control" {
+  set_time_limit(120s)
+  screen = Screen(
+    open_saved(:wild(:large, 3), [], marks: List.filled(37, List.filled(1, 4))),
+    each(window_sizes),
+  )
+  screen.tab.click("Place marks")
+  expect notice(screen.tab) == "Placed 7 leaves. The supply had none left for 15 marked cells."
+  shown = screen.tab.bounding_box(css(".notice"))
+  expect is_within(shown, screen.window)
+  expect not screen.tab.bounding_boxes(css("button")).any(box => box.overlaps(shown))
 }
