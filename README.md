@@ -14,6 +14,7 @@ It's a web page written in Stet, whose pages are experimental. It has only been 
 - Choose a leaf and a cell in either order, or drag. Drag one leaf onto another to swap them, or off the plant to take it back. The arrow keys and 1 to 6 work too.
 - A tadpole's number is the depth that it needs, and a dry mark needs none. A cell with no clue may be wet or dry. A leaf whose number is on a dark disk is rooted.
 - **Pencil** (P) makes those same choices into marks, which mean "one of these". Take back on a bare cell rubs them out.
+- **Place marks** (M) gives each bare cell that has just one mark a leaf of that height, as long as its ring has one left.
 - **Show a step** (S) explains one deduction, or points out a mistake, and **Do it** makes that move.
 - **Hint** traces a clue's lowest escape over the rim, from above and from the side, and follows the leaves as you change them.
 - **Let it rain** fills any complete attempt, right or wrong. Changing a leaf dries the plant again.

@@ -28,6 +28,10 @@ pub view Help(on.close) {
         " While it's on, giving a bare cell a height adds that mark, or removes it. Marks mean “one of these”, and never change the water. A leaf covers them, and Take back on a bare cell rubs them out."
       </li>
       <li>
+        <b>"Place marks turns single marks into leaves."</b>
+        " Press it, or M, and each bare cell that has just one mark gets a leaf of that height, right or wrong, as long as its ring has one left. One Undo takes them all back."
+      </li>
+      <li>
         <b>"Show a step explains one deduction."</b>
         " It starts from the cell that you've chosen if it can, and points out any mistake first. Its cell is outlined in pink, and those that its reason rests on in white. Nothing changes until you press Do it."
       </li>

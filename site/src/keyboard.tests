@@ -52,3 +52,12 @@ test "the help explains Pencil and Show a step, and lists their keys" {
   expect tab.has_text(css(".shortcuts"), "Turn Pencil on or off")
     and tab.has_text(css(".shortcuts"), "Show a step")
 }
+
+test "the help explains Place marks, and lists its key" {
+  tab = open_calm("/?plant=4")
+  tab.click("How to play")
+  expect tab.is_visible("Place marks turns single marks into leaves.")
+  tab.click("Keys")
+  row = tab.texts(css(".shortcuts dt")).find("Place marks") else panic("it isn't listed")
+  expect tab.texts(css(".shortcuts dd"))[row] == "M"
+}
