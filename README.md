@@ -36,6 +36,7 @@ These are proved for every plant and every arrangement. The claims are in site/s
 - **Every plant has just one answer.** Every puzzle has an arrangement that meets its clues. The solver never crosses out a height that any such arrangement has, so a puzzle that it finishes has no other. The nursery is proved to keep that true for every seed, though not to finish. For the trail, the build runs the solver on each plant, and `stet prove` fails unless it finishes them all.
 - **The frog is right.** On a plant with one answer, a leaf that she takes back doesn't belong in that cell, and one that she places does. Her move is never one that's refused, and she has none just when the attempt is solved.
 - **Marks stay as they were left.** Placing, lifting or swapping a leaf changes no mark, and marking changes no leaf, so it can't change the supply or the water, which go by the leaves. Marking a height changes just that mark, and is refused just when the cell has a leaf or its ring was given no such height.
+- **Place marks copies single marks, and does nothing else.** Each leaf that it places goes in a bare cell, and has the height of that cell's one mark. It changes no mark, and no leaf that's already there. A cell with one mark is left bare only if its ring has run out of that height, and no later cell got one in its place. The counts of leaves placed and of single marks are right. Putting those in the notice, and that one Undo takes it all back, are only tested.
 - **A deduction follows from what's on show, and never rules out the right leaf.** Take any arrangement that meets the clues, uses the supply, and agrees with the leaves and marks. What each link concludes about its cell is true of that arrangement, and the step's cell has a height that remains. The cells, levels and counts that a reason cites are checked on every call. Putting them into words is only tested.
 - **Mistakes come first.** A step names a wrong leaf just when there is one. Marks that it calls wrong do leave out the right height, nothing is deduced while a bare cell has such marks, and it says to let it rain only when every leaf is right.
 - **Steps can't go on for ever.** Do it is never refused, changes no other cell, and leaves its own closer to being right, which takes at most nine steps. That there's always a next step is only tested.
@@ -49,9 +50,9 @@ These are proved for every plant and every arrangement. The claims are in site/s
 - That there's always a step to show. Steps finish all 80 plants on record, from the start and from generated positions with mistakes in them. On generated plants of any kind they cross out all that the solver does, which is why they should finish any plant that it does. One run by hand also finished 24,000 wild plants, with no chain longer than three links.
 - Which deduction is shown: the selected cell's first, the reason that rules out most, and then one that places a leaf. A slow model checks that no reason from the supply or from a placed neighbor rules out more.
 - That a route never visits a cell twice, and never climbs out of a lower pool that it crosses.
-- All that the page does and shows: drawing the stacks, the words of hints, steps, prompts and notices, the Pencil switch, dragging, keys, undo, when it saves, and that only a right answer raises a plant.
+- All that the page does and shows: drawing the stacks, the words of hints, steps, prompts and notices, the Pencil switch, the Place marks button, dragging, keys, undo, when it saves, and that only a right answer raises a plant.
 - That the plant is large enough to play in windows from 320 by 240 up.
-- That a notice, a hint's words, and a step with its Do it are in view with the plant, in eight sizes of window, and that each lesson of the trail is at 375 by 667.
+- That a notice, a hint's words, and a step with its Do it are in view with the plant, in eight sizes of window, and that each lesson of the trail, and Place marks, are at 375 by 667.
 - What's on the canvas, which the tests read back from its pixels for a few plants:
   - every height and every tadpole's depth, by the shapes of the digits, on all three sizes of plant;
   - the word "dry" on every dry mark, by its shape;
@@ -90,6 +91,7 @@ The frog's picture, the falling rain, the rings' edges and a row of six marks ha
 - Place marks gives each bare cell that has just one mark a leaf of that height, as one move. It goes by the marks, right or wrong, and leaves them under the leaves. It doesn't change the Pencil switch or what's chosen, and doesn't start the rain.
   - **The ticket doesn't say what happens when the marks ask for more leaves than a ring has left,** as when two cells are marked 2 and there's one 2. Each ring uses exactly its supply, so that rule wins. The leaves that there are go to the lowest-numbered of those cells, clockwise from the top, whether or not they belong there. The rest stay bare and marked, and the notice says how many.
   - The button is disabled only while no bare cell has just one mark. If the supply has a leaf for none of them, a press says so, and isn't a move.
+  - It's beside the Pencil switch, so it's hidden with the supply while the plant is wet. In a window under 368 pixels wide, the switch's label goes under it and the prompt is in smaller type, so that no stack moves down.
 - A step explains one deduction, and changes nothing until Do it, which is one move. The first of these that there is gets shown:
   1. a wrong leaf, and then a bare cell whose marks leave out its right height. Only these rest on the answer, and they don't give it away;
   2. at the selected cell, its last height, or else the single reason that rules out most;

@@ -206,17 +206,40 @@ pub fn Attempt.single_mark(self, cell: Cell) -> Height? {
 }
 
 pub fn Attempt.single_mark_count(self) -> Int {
+  claim result
+    == range_list(0, @leaves.size).count(cell => @leaves[cell] is none and @marks[cell].size == 1)
+
   @puzzle.rosette.cells().count(cell => @single_mark(cell) is not none)
 }
 
 // Gives each bare cell that has just one mark a leaf of that height, and returns those heights.
 // Marks can ask for more leaves than a ring has left, and then its later cells stay bare.
 pub fn Attempt.place_marks(edit self) -> List<Height> {
+  claim identical(@puzzle, old @puzzle) and @marks == old @marks
+  claim result.size == old @bare_count() - @bare_count()
+
+  // The only cells that change were bare, and now have the height of their one mark.
+  claim every cell, leaf in @leaves {
+    leaf == (old @leaves)[cell]
+      or ((old @leaves)[cell] is none and leaf is some(height) and @marks[cell] == [height])
+  }
+
+  // A cell with one mark stays bare only if that height has run out, and no later cell of its ring
+  // took one. So the answer has no say in which cells get them.
+  claim every cell, leaf in @leaves {
+    if leaf is none and @marks[cell] is [height] {
+      @spare(ring_of(cell), height) == 0 and every later in cell + 1..@leaves.size {
+        if ring_of(later) == ring_of(cell) and @leaves[later] == height {
+          (old @leaves)[later] == height
+        }
+      }
+    }
+  }
+
   var placed = List<Height>()
   for cell in 0..@leaves.size {
     height = @single_mark(cell) else continue
-    if @spare(ring_of(cell), height) == 0 { continue }
-    @place(cell, height) catch _ { panic("a bare cell takes any leaf that its ring has left") }
+    @place(cell, height) catch _ { continue }  // A bare cell is only refused when none is left.
     placed.push(height)
   }
 
