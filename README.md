@@ -20,28 +20,43 @@ It's a web page written in Stet, whose pages are experimental. It has only been 
 - **Let it rain** fills any complete attempt, right or wrong. Changing a leaf dries the plant again.
 - **Ask the frog** takes back one wrong leaf, or else places a right one.
 
-Your leaves and marks are saved in the browser. The address names the plant, so you can send it to a friend. **Plants** lists the wild ones that you've begun and haven't raised.
+Your leaves and marks are saved in the browser. The address names the plant, so you can send it to a friend. You win, or *raise*, a plant when the rain meets all its clues. **Plants** lists the wild ones that you've begun and haven't raised.
 
 ## The rules, and what's proved
 
-These are proved for every plant and every arrangement. The claims are in site/src/rules, where routes.stet and answers.stet define their terms. They stop at the rules: no claim says what the page draws, or that it passes the rules the right plant.
+These are proved for every plant and every arrangement of its leaves. The claims are in site/src/rules, where routes.stet and answers.stet define their terms. They have two limits:
 
-- **The plant is a hexagon.** Its cells are those of a hexagonal grid, in whole rings, and two touch just when they share a side. The rim is the cells that have fewer than six neighbors.
-- **A cell's level is the lowest barrier on any route out, and its depth is that level minus its height.** A route is a chain of touching cells that ends on the rim, and its barrier is its tallest leaf. The search for it always ends.
-- **Each ring uses exactly its supply.** No ring ever has more leaves of a height than it was given, and a complete attempt has none to spare. A rooted leaf never moves. A move is refused only if it would break one of these rules or swap leaves between rings, and it then changes nothing.
-- **The stacks on offer are that same supply.** A ring has one stack for each height that it was given, and its count is the number given less the number placed. The heart has no stack, and is always rooted.
-- **A reported leak has a real escape route.** It starts at the tadpole, crosses only leaves that are in place, and no route over those is lower. However the bare cells are filled in, that tadpole is left short of water. A clue is called a leak, met or too deep just as its level over the placed leaves is below, at or above what it needs.
-- **A stream is a real way out of a pool.** It starts under water, goes onto a dry leaf, and reaches the rim over no leaf above that pool's surface. That every pool has one is only tested.
+- They stop at the rules. None says what the page draws or puts into words, that a button calls the right rule with the right plant, or what Undo and Redo do.
+- Most say that a result is right, and not that there always is one. That a wild plant gets grown, and that there's always a step to show, are only tested.
+
+The plant and its water:
+
+- **The plant is a hexagon.** Its cells lie in whole rings around a middle cell, the heart, and two touch just when they share a side. The rim is the cells that have fewer than six neighbors.
+- **A cell's level is the lowest barrier on any route out, and its depth is that level minus its height.** A route is a chain of touching cells that ends on the rim, and its barrier is its tallest leaf. The search for the lowest route always ends.
+- **A reported leak has a real escape route.** It starts at the tadpole, crosses only leaves that are in place, and no route over those is lower. However the bare cells are filled in, that tadpole is left short of water.
+- **A clue is judged by its true level** over the leaves in place. It leaks if that's below what it needs, is too deep if it's above, and is otherwise met.
+- **A stream that runs from a pool after the rain is a real way out.** It starts under water, goes onto a dry leaf, and reaches the rim over no leaf above that pool's surface. That every pool has one is only tested.
 - **An attempt counts as solved just when it's complete and meets every clue.**
-- **Every plant has just one answer.** Every puzzle has an arrangement that meets its clues. The solver never crosses out a height that any such arrangement has, so a puzzle that it finishes has no other. The nursery is proved to keep that true for every seed, though not to finish. For the trail, the build runs the solver on each plant, and `stet prove` fails unless it finishes them all.
-- **The frog is right.** On a plant with one answer, a leaf that she takes back doesn't belong in that cell, and one that she places does. Her move is never one that's refused, and she has none just when the attempt is solved.
-- **Marks stay as they were left.** Placing, lifting or swapping a leaf changes no mark, and marking changes no leaf, so it can't change the supply or the water, which go by the leaves. Marking a height changes just that mark, and is refused just when the cell has a leaf or its ring was given no such height.
-- **Place marks copies single marks, and does nothing else.** Each leaf that it places goes in a bare cell, and has the height of that cell's one mark. It changes no mark, and no leaf that's already there. A cell with one mark is left bare only if its ring has run out of that height, and no later cell got one in its place. The counts of leaves placed and of single marks are right. Putting those in the notice, and that one Undo takes it all back, are only tested.
-- **A deduction follows from what's on show, and never rules out the right leaf.** Take any arrangement that meets the clues, uses the supply, and agrees with the leaves and marks. What each link concludes about its cell is true of that arrangement, and the step's cell has a height that remains. The cells, levels and counts that a reason cites are checked on every call. Putting them into words is only tested.
-- **Mistakes come first.** A step names a wrong leaf just when there is one. Marks that it calls wrong do leave out the right height, nothing is deduced while a bare cell has such marks, and it says to let it rain only when every leaf is right.
-- **Steps can't go on for ever.** Do it is never refused, changes no other cell, and leaves its own closer to being right, which takes at most nine steps. That there's always a next step is only tested.
-- **Saving loses nothing.** An attempt that's kept is resumed with every leaf and mark where it was. Keeping it leaves a raised plant raised, raising a plant leaves its leaves and marks alone, and neither changes what's saved under another name. Getting that into the browser's storage and back is only tested.
-- **No unfinished wild plant is left off the list.** It has just the medium and large plants that are saved and not raised, and each one's name leads back to it. For an attempt that was kept, the number of leaves to place is its number of bare cells. The list's order is only tested, as is that only a move saves a plant.
+- **Every plant has just one answer:** one way to place its supply that meets its clues. That holds for the whole trail, and for a wild plant from any seed.
+
+Leaves and marks:
+
+- **Each ring uses exactly its supply.** No ring ever has more leaves of a height than it was given, and a complete attempt has none to spare. A rooted leaf never moves. Placing, taking back or swapping a leaf is refused only if it would break one of these rules or swap between rings, and it then changes nothing.
+- **The stacks on offer are that same supply.** A ring has one stack for each height that it was given, and its count is the number given less the number placed. The heart has no stack, and is always rooted.
+- **Moving a leaf changes no mark, and marking changes no leaf.** Marking a height changes just that mark, and is refused just when the cell has a leaf or its ring was given no such height. That Do it keeps the marks under the leaf that it places is only tested.
+- **Place marks copies single marks, and does nothing else.** Each leaf that it places goes in a bare cell, and has the height of that cell's one mark. It changes no mark, and no leaf that's already there. Every bare cell with one mark gets its leaf, unless its ring has too few of that height, and then the lowest-numbered cells get them. Its counts of leaves placed and of cells that went without are right.
+
+Help:
+
+- **The frog is right.** A leaf that she takes back doesn't belong in that cell, and one that she places does. Her move is never refused, and she has none just when the attempt is solved.
+- **A step points out mistakes first.** It names a wrong leaf just when there is one. Marks that it calls wrong do leave out the right height, and nothing is deduced while a bare cell has such marks. It says to let it rain only when every leaf is right.
+- **A step's deduction never rules out the right leaf.** What each of its reasons concludes follows from the clues, the supply, and your leaves and marks. The cells, levels and counts that a reason cites are checked on every call.
+- **Steps can't go on for ever.** Do it is never refused, and changes only the step's own cell. That cell has its right leaf after at most nine steps there, unless you change it in between.
+
+Saving:
+
+- **A saved attempt comes back with every leaf and mark where it was.** Saving never takes away a win, recording a win changes no leaf or mark, and neither changes what's saved under another plant's name. Getting all that into the browser's storage and back is only tested, as is that a name goes on leading to the same plant. The undo history isn't saved, and if the save can't be read, every plant starts afresh with no warning.
+- **The Unfinished list has just the wild plants that are saved and not raised.** Each one's name leads back to it, and its number of leaves to place is its number of bare cells. The list's order is only tested, as is that only a move saves a plant.
 
 ## What's only tested
 
