@@ -34,3 +34,35 @@ All but the last were on the built page, in Chromium.
 - In a test, 1,000 wild plants with random marks, then Place marks, then steps from random cells. All were finished, in 18,987 steps. I read the words of 19 of those, of different kinds.
 
 I didn't try a real phone, a screen reader, the sound or another browser.
+
+## 2027-01-09, at c3d9b62
+
+This second review looked where the one above didn't. It found one small bug, on touch screens. The code hasn't changed since that review, so its two bugs are still open.
+
+### Bugs
+
+1. **A pinch to zoom takes a leaf off the plant, and doesn't zoom.**
+   - Input: on plant 4, by touch at 375 by 667, give Rim 2 a 4. Put one finger on the heart and then a second on Rim 2, and spread each by 60 pixels.
+   - Right: the page zooms, as it does for the same pinch while Rim 2 is bare. At the least, no leaf moves, since two fingers that spread aren't dragging one.
+   - Seen: the page doesn't zoom, Rim 2 is bare with no notice, and that's saved. Undo mends it, if the player notices before leaving the plant. On plant 15, whose figures are small, a pinch from the heart took the leaf from Middle ring 3. A shorter pinch there gave a drag's refusal, such as "A leaf can only go in its own ring." On a raised plant, it took a leaf and dried the pools.
+
+### For the owner to decide
+
+- **Swiping to scroll can take a leaf off too.** With plant 15 complete at 375 by 667, Let it rain is below the screen, and the prompt speaks only of swapping. A swipe up from Middle ring 3 didn't scroll, and took that leaf back with no notice. README.md gives that as the way to take one back.
+- **The frog's leaf is easily overwritten.** On plant 4, Ask the frog puts a 1 at Inner ring 1, and leaves that cell chosen. Choose the inner ring's 3 and then Inner ring 4, leaf first. The 3 replaces her 1, and Inner ring 4 stays bare. The prompt did say "Replace this leaf".
+- **Two things are awkward with keys alone.** After a missed rain the page says "Choose a clue to trace it", but choosing one with the arrows leaves the hint on the old clue until Enter is pressed. And Do it has no key and drops the focus, so the next Tab starts again from Plants.
+- **In high contrast (forced colors), some text can't be read.** In the dark scheme, the current plant's name in the picker is black on dark green. In the light one, the chosen stack's count is cream on white.
+- **On a plant that's just been raised, Show a step says "Now let it rain."** That's straight under "Every pool is just right".
+
+### What I tried
+
+All but the last were on the built page, in Chromium. Touch and forced colors were emulated.
+
+- Rain on a shuffled attempt at each of the 80 plants on record, against a separate model: every depth, the count of missed clues, whether the plant was raised, and the route and side view of 629 hints. All agreed.
+- Pinches and swipes. Quick repeats of Ask the frog, Undo, Redo and Next hint, and double presses of Next plant in eight sizes of window.
+- Keys behind both dialogs, with the Pencil switch focused, with Caps Lock, and as Russian and French keyboards send them. The order of Tab.
+- Leaving the plant during the rain, rain or Escape during a drag, and Back and Forward between plants of different sizes.
+- Storage that's blocked, cleared by another tab, or holding 2,000 plants. Today's plant in five locales and time zones. Forced colors, and a default font of 24 pixels.
+- In a test, 1,460 wild plants, among them every plant of the day for 2027 to 2029, finished by steps, half of them from random marks. In all 27,681 steps, the pools, levels and ways out that the words name were true of the answer, by a separate model. I read each form of sentence that came up.
+
+I didn't try a real phone, a screen reader, the sound or another browser.
