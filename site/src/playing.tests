@@ -13,11 +13,17 @@ import ./rules/progress { Progress, SavedPlant }
 import ./rules/steps { next_step }
 
 // With motion reduced, the canvas is painted only when it changes, which keeps a test quick.
-pub fn open_calm(address: Str) -> BrowserTab {
+pub fn open_calm(address: Str, on_phone: Bool = false) -> BrowserTab {
   tab = open_blank_tab()
   tab.set_reduced_motion(true)
   tab.set_frame_rate(5)
-  tab.resize(1200, 800)
+  if on_phone {
+    tab.add_touch_screen()
+    tab.resize(375, 667)
+  } else {
+    tab.resize(1200, 800)
+  }
+
   tab.visit(address)
   tab
 }
@@ -28,10 +34,10 @@ pub const window_sizes: List<(Int, Int)> = [
 ]
 
 // Opens a saved game, which has a height for each cell in the order of their numbers.
-pub fn open_saved(plant: Plant, heights: [Int], marks: [List<Int>] = []) -> BrowserTab {
+pub fn open_saved(plant: Plant, heights: [Int], marks: [List<Int>] = [], on_phone: Bool = false) -> BrowserTab {
   var progress = Progress {}
   progress.plants[plant.name()] = SavedPlant { heights, marks }
-  tab = open_calm("/?plant={plant.name()}")
+  tab = open_calm("/?plant={plant.name()}", on_phone: on_phone)
   tab.store(:local, "progress", json.encode(progress))
   tab.reload()
   tab
@@ -68,6 +74,18 @@ pub const leaky: List<(Int, Int)> = [(1, 1), (4, 3), (6, 5), (7, 4), (8, 2), (14
 
 pub fn set_leaves(tab: BrowserTab, moves: [(Int, Int)]) {
   for (number, height) in moves { set_leaf(tab, number, height) }
+}
+
+// Puts a finger on the middle of the target.
+pub fn touch(tab: BrowserTab, target: Str, finger: Int = 1) {
+  box = tab.bounding_box(target)
+  tab.finger_down(target, box.width / 2.0, box.height / 2.0, finger: finger)
+}
+
+// Slides a finger to this many pixels from the middle of the target.
+pub fn slide(tab: BrowserTab, target: Str, right: F64, down: F64, finger: Int = 1) {
+  box = tab.bounding_box(target)
+  tab.finger_move(target, box.width / 2.0 + right, box.height / 2.0 + down, finger: finger)
 }
 
 pub fn let_it_rain(tab: BrowserTab) {
