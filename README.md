@@ -12,6 +12,7 @@ It's a web page written in Stet, whose pages are experimental. It has only been 
 ## How to play
 
 - Choose a leaf and a cell in either order, or drag. Drag one leaf onto another to swap them, or off the plant to take it back. The arrow keys and 1 to 6 work too.
+- On a touch screen, a pinch zooms wherever it starts. Two fingers never move a leaf or change a mark, and a second finger ends a drag, with the leaf left where it was.
 - A tadpole's number is the depth that it needs, and a dry mark needs none. A cell with no clue may be wet or dry. A leaf whose number is on a dark disk is rooted.
 - **Pencil** (P) makes those same choices into marks, which mean "one of these". Take back on a bare cell rubs them out.
 - **Place marks** (M) gives each bare cell that has just one mark a leaf of that height, as long as its ring has one left.
@@ -66,6 +67,7 @@ Saving:
 - Which deduction is shown: the selected cell's first, the reason that rules out most, and then one that places a leaf. A slow model checks that no reason from the supply or from a placed neighbor rules out more.
 - That a route never visits a cell twice, and never climbs out of a lower pool that it crosses.
 - All that the page does and shows: drawing the stacks, the words of hints, steps, prompts and notices, the Pencil switch, the Place marks button, dragging, keys, undo, when it saves, and that only a right answer raises a plant.
+- That two fingers change nothing and a pinch zooms, from each pair of seven kinds of place. Touch has only been emulated.
 - That the plant is large enough to play in windows from 320 by 240 up.
 - That a notice, a hint's words, and a step with its Do it are in view with the plant, in eight sizes of window, and that each lesson of the trail, and Place marks, are at 375 by 667.
 - What's on the canvas, which the tests read back from its pixels for a few plants:

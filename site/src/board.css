@@ -38,7 +38,7 @@ canvas {
   -webkit-tap-highlight-color: transparent;
 }
 
-#board .movable { cursor: grab; touch-action: none; }
+#board .movable { cursor: grab; touch-action: pinch-zoom; }
 
 @media (hover: hover) {
   #board button:hover { background: radial-gradient(closest-side, rgb(255 255 255 / 0.2), transparent); }

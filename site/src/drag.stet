@@ -19,6 +19,9 @@ var position: (F64, F64)? = none
 // The browser follows a drag with a click on the button where it began.
 var ended_in_drop = false
 
+// Whether the latest pointer to go down was a finger that joined another.
+var is_second_finger = false
+
 pub live carried: Leaf? = if @position is none { none } else { @press?.leaf }
 
 pub fn start_from_supply(leaf: Leaf, event: PointerEvent) {
@@ -31,6 +34,7 @@ pub fn start_from_cell(cell: Cell, event: PointerEvent) {
 }
 
 fn start(leaf: Leaf?, from: Cell?, event: PointerEvent) {
+  if @is_second_finger { return }
   if @position is not none and @press?.pointer != event.id { return }
   cancel()
   @ended_in_drop = false
@@ -71,7 +75,9 @@ pub fn cancel() {
 }
 
 // A click from the keyboard has no count, and never follows a drag.
-pub fn is_plain_click(event: PointerEvent) -> Bool { event.click_count == 0 or not @ended_in_drop }
+pub fn is_plain_click(event: PointerEvent) -> Bool {
+  event.click_count == 0 or not (@ended_in_drop or @is_second_finger)
+}
 
 // A tall leaf hides part of the cells behind it, so this asks which one a click would reach.
 fn cell_under(x: F64, y: F64) -> Cell? {
@@ -89,6 +95,15 @@ fn cell_near(x: F64, y: F64) -> Cell? {
   }
 
   nearest
+}
+
+// Two fingers are for zooming. The second may land anywhere, and this hears it before a button
+// does.
+task give_way_to_two_fingers {
+  document.on_pointerdown(event => {
+    @is_second_finger = not event.is_primary
+    if @is_second_finger { cancel() }
+  }, capture: true)
 }
 
 // If the keyboard or another tab changes the plant, the leaf in hand may no longer be there.

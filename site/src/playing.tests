@@ -34,7 +34,12 @@ pub const window_sizes: List<(Int, Int)> = [
 ]
 
 // Opens a saved game, which has a height for each cell in the order of their numbers.
-pub fn open_saved(plant: Plant, heights: [Int], marks: [List<Int>] = [], on_phone: Bool = false) -> BrowserTab {
+pub fn open_saved(
+  plant: Plant,
+  heights: [Int],
+  marks: [List<Int>] = [],
+  on_phone: Bool = false,
+) -> BrowserTab {
   var progress = Progress {}
   progress.plants[plant.name()] = SavedPlant { heights, marks }
   tab = open_calm("/?plant={plant.name()}", on_phone: on_phone)

@@ -77,7 +77,7 @@ circle.this { stroke: var(--sunlight); stroke-width: 2; }
   border-radius: 0.6rem;
   background: none;
   cursor: grab;
-  touch-action: none;
+  touch-action: pinch-zoom;
   user-select: none;
   transition: translate 0.12s;
 }
