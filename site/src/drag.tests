@@ -1,5 +1,5 @@
 import test_tabs { BrowserTab, css }
-import ./playing { cell, notice, open_calm, open_saved, set_leaves, stack, supply }
+import ./playing { cell, notice, open_calm, open_saved, set_leaves, set_marks, stack, supply }
 
 with test_tabs
 
@@ -43,6 +43,20 @@ test "a drag that's interrupted leaves the leaf where it was" {
   // The next click still counts.
   tab.click(cell(7))
   expect tab.is_enabled("Take back")
+}
+
+test "a drag from an empty stack is refused even with Pencil on, and a click there still marks" {
+  tab = open_calm("/?plant=4")
+  set_leaves(tab, [(14, 2)])
+  set_marks(tab, 7, [2, 4])
+  tab.click("Pencil")
+  tab.drag(stack("Rim", 2), cell(8))
+  expect [7, 8, 14].map(number => tab.name_of(cell(number)))
+    == ["Rim 1: bare, marked 2 and 4", "Rim 2: bare", "Rim 8: height 2"]
+  expect notice(tab) == "This ring's supply has no leaf of that height left."
+  tab.click(cell(7))
+  tab.click(stack("Rim", 2))
+  expect tab.name_of(cell(7)) == "Rim 1: bare, marked 4"
 }
 
 // Cell 9 is a 5, and its upper left part is drawn over cell 8.
