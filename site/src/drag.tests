@@ -1,5 +1,9 @@
+import json
 import test_tabs { BrowserTab, css }
 import ./playing { cell, notice, open_calm, open_saved, set_leaves, set_marks, stack, supply }
+import ./rules/attempt { Attempt }
+import ./rules/plants { Plant }
+import ./rules/progress { Progress }
 
 with test_tabs
 
@@ -57,6 +61,55 @@ test "a drag from an empty stack is refused even with Pencil on, and a click the
   tab.click(cell(7))
   tab.click(stack("Rim", 2))
   expect tab.name_of(cell(7)) == "Rim 1: bare, marked 4"
+}
+
+// This has the marks that are under leaves too.
+fn saved_attempt(tab: BrowserTab) -> Attempt {
+  text = tab.stored(:local, "progress") else panic("the plant has been saved")
+  json.decode<Progress>(text).resume(:on_trail(4), Plant.on_trail(4).puzzle())
+}
+
+// Rim 1 is bare and Rim 2 has the rim's only 2. Both are marked.
+fn open_with_marks() -> BrowserTab {
+  marks = List.filled_by(19, number => if number is 7 | 8 { [2, 4] } else { List<Int>() })
+  open_saved(:on_trail(4), [0, 0, 0, 0, 0, 0, 0, 0, 2], marks: marks)
+}
+
+// Two bare cells, a leaf, a rooted leaf, a stack and an empty stack.
+fn places() -> List<Text> {
+  [cell(7), cell(14), cell(8), cell(9), stack("Rim", 4), stack("Rim", 2)]
+}
+
+test "whatever is chosen, a drag changes only the cells where it starts and ends, and no mark" {
+  set_time_limit(120s)
+  tab = open_with_marks()
+  before = saved_attempt(tab)
+  if each(true, false) { tab.press("p") }
+  (from, chosen) = (each(places()), each(cell(7), stack("Rim", 4)))
+  for to in places().filter(place => place != from) + [css("h2")] {
+    tab.press("escape")
+    tab.click(chosen)
+    tab.drag(from, to)
+    after = saved_attempt(tab)
+    expect after.marks == before.marks
+    for number, leaf in after.leaves {
+      expect leaf == before.leaves[number] or [from, to].has(cell(number))
+    }
+
+    tab.press("ctrl+z")
+  }
+}
+
+test "a press that a key has interrupted doesn't end as a click" {
+  tab = open_with_marks()
+  tab.press("p")
+  tab.click(cell(14))
+  tab.hover(stack("Rim", each(2, 4)))
+  tab.pointer_down()
+  tab.press("4")
+  tab.point_at(cell(7), 60.0, 60.0)
+  tab.pointer_up()
+  expect tab.name_of(cell(14)) == "Rim 8: bare, marked 4"
 }
 
 // Cell 9 is a 5, and its upper left part is drawn over cell 8.
