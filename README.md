@@ -91,6 +91,7 @@ The frog's picture, the falling rain, the rings' edges and a row of six marks ha
 - Heights run from 1 to 6. The heart is always rooted, since a ring of one leaves nothing to decide.
 - A wild plant is named by its seed, so changing nursery.stet, deduction.stet or the choice among equal routes changes what old links lead to. So would a change to Stet's `random`. The record is there to catch that, so don't rewrite it to make a test pass.
 - A leaf that's dropped goes to the cell that a click there would choose. On a wall, or just outside the rim, it goes to the nearest.
+- A drag changes only the cells where it starts and ends, and never a mark. With a mouse, one from an empty stack is refused with a notice, whether or not Pencil is on, and one from a bare or rooted cell counts as a click there, unless that would mark it. A finger scrolls the page from those places.
 - A notice shows only while the plant has the leaves that it was about. It's under the buttons, or in a small window at the foot of the plant.
 - Whenever a hint opens or moves to another clue, the page scrolls just enough to show its title, its sentence and a way to the next hint with every cell. In a small window those come first in the panel, with a Next button of their own, so they cover nothing. The side view stays under the buttons, and may need scrolling to. In a narrow window that's under about 370 pixels high there isn't always room for both, so the plant keeps a size that can be played, and its top goes out of view.
 - A pool needn't show every equally low way out. A stream takes only the shortest from each wet cell, so the first plant has three leaves of 3, and one stream.

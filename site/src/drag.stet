@@ -9,18 +9,17 @@ import ./rules/rosette { Cell, ring_of }
 // A press that strays less than this many pixels is still a click.
 const slack = 8.0
 
-data Press { pointer: Int, leaf: Leaf, from: Cell?, x: F64, y: F64 }
+// A press on an empty stack, or on a bare or rooted cell, has no leaf to carry.
+data Press { pointer: Int, leaf: Leaf?, from: Cell?, x: F64, y: F64 }
 
 var press: Press? = none
 
 // Where the pointer is, once the press has become a drag.
 var position: (F64, F64)? = none
 
-// The browser follows a drag with a click on the button where it began.
-var ended_in_drop = false
-
-// Whether the latest pointer to go down was a finger that joined another.
-var is_second_finger = false
+// The browser follows even a drag with a click on the button where it began. This is true once the
+// latest press can't count as one, since it was dragged or interrupted, or was a second finger.
+var is_spoiled = false
 
 pub live carried: Leaf? = if @position is none { none } else { @press?.leaf }
 
@@ -34,13 +33,10 @@ pub fn start_from_cell(cell: Cell, event: PointerEvent) {
 }
 
 fn start(leaf: Leaf?, from: Cell?, event: PointerEvent) {
-  if @is_second_finger { return }
+  if @is_spoiled or event.button != 0 { return }
   if @position is not none and @press?.pointer != event.id { return }
-  cancel()
-  @ended_in_drop = false
-  if leaf is some(found) and event.button == 0 {
-    @press = Press { pointer: event.id, leaf: found, from, x: event.client_x, y: event.client_y }
-  }
+  @press = Press { pointer: event.id, leaf, from, x: event.client_x, y: event.client_y }
+  @position = none
 }
 
 pub fn follow(event: PointerEvent) {
@@ -50,7 +46,7 @@ pub fn follow(event: PointerEvent) {
     return
   }
 
-  if @position is none { hand.let_go() }
+  if @position is none and held.leaf is not none { hand.let_go() }
   @position = (event.client_x, event.client_y)
 }
 
@@ -59,25 +55,27 @@ pub fn finish(event: PointerEvent) {
   if held.pointer != event.id { return }
   was_dragged = @position is not none
   cancel()
+  @is_spoiled = was_dragged
   if not was_dragged { return }
   target = cell_under(event.client_x, event.client_y) else cell_near(event.client_x, event.client_y)
-  if held.from is some(cell) {
-    hand.move_leaf(cell, target)
-  } else if target is some(cell) {
-    hand.put(held.leaf, cell)
+  match (held.leaf, held.from) {
+    (some(_), some(from)) => hand.move_leaf(from, target)
+    (some(leaf), none) => if target is some(cell) { hand.put(leaf, cell) }
+    (none, none) => hand.refuse_empty_stack()
+
+    // A click that slips on a bare or rooted cell still counts, but a drag never changes a mark.
+    (none, some(_)) => @is_spoiled = hand.is_pencil_on and hand.held is not none
   }
 }
 
 pub fn cancel() {
-  if @position is not none { @ended_in_drop = true }
+  if @press is not none { @is_spoiled = true }
   @press = none
   @position = none
 }
 
 // A click from the keyboard has no count, and never follows a drag.
-pub fn is_plain_click(event: PointerEvent) -> Bool {
-  event.click_count == 0 or not (@ended_in_drop or @is_second_finger)
-}
+pub fn is_plain_click(event: PointerEvent) -> Bool { event.click_count == 0 or not @is_spoiled }
 
 // A tall leaf hides part of the cells behind it, so this asks which one a click would reach.
 fn cell_under(x: F64, y: F64) -> Cell? {
@@ -97,12 +95,12 @@ fn cell_near(x: F64, y: F64) -> Cell? {
   nearest
 }
 
-// Two fingers are for zooming. The second may land anywhere, and this hears it before a button
-// does.
-task give_way_to_two_fingers {
+// Each press starts afresh, unless it's a second finger, which is for zooming. That may land
+// anywhere, so this listens to the whole page, and hears a press before its button does.
+task hear_every_press {
   document.on_pointerdown(event => {
-    @is_second_finger = not event.is_primary
-    if @is_second_finger { cancel() }
+    @is_spoiled = not event.is_primary
+    if @is_spoiled { cancel() }
   }, capture: true)
 }
 

@@ -100,6 +100,18 @@ test "whatever is chosen, a drag changes only the cells where it starts and ends
   }
 }
 
+test "a click that slips on a bare cell still chooses it, or places the leaf in hand" {
+  tab = open_calm("/?plant=4")
+  is_leaf_first = each(true, false)
+  if is_leaf_first { tab.click(stack("Rim", 4)) }
+  tab.point_at(cell(7), 50.0, 60.0)
+  tab.pointer_down()
+  tab.point_at(cell(7), 70.0, 60.0)
+  tab.pointer_up()
+  if not is_leaf_first { tab.click(stack("Rim", 4)) }
+  expect tab.name_of(cell(7)) == "Rim 1: height 4"
+}
+
 test "a press that a key has interrupted doesn't end as a click" {
   tab = open_with_marks()
   tab.press("p")

@@ -73,14 +73,12 @@ pub fn choose_cell(cell: Cell) {
 pub fn choose_leaf(leaf: Leaf) {
   if @selected is some(cell) and ring_of(cell) == leaf.ring { return give(leaf, cell) }
   if @held == leaf { return let_go() }
-  if not can_hold(leaf) {
-    say(wording.refusal(:none_left))
-    return
-  }
-
+  if not can_hold(leaf) { return refuse_empty_stack() }
   @choice = :leaf(leaf)
   @remark = none
 }
+
+pub fn refuse_empty_stack() { say(wording.refusal(:none_left)) }
 
 fn give(leaf: Leaf, cell: Cell) {
   if @is_pencil_on { mark(leaf, cell) } else { put(leaf, cell) }
