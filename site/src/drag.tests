@@ -18,6 +18,18 @@ test "leaves are dragged from the supply, onto each other, and off the plant" {
   expect supply(tab)[..2] == ["2×0", "4×2"]
 }
 
+test "a leaf that's dragged off the plant gets a notice, and a swap or Take back doesn't" {
+  tab = open_calm("/?plant=4")
+  set_leaves(tab, [(7, 4), (8, 2)])
+  tab.drag(cell(7), cell(8))
+  expect notice(tab) == ""
+  tab.drag(cell(8), css("h2"))
+  expect notice(tab) == "Took back the 4 from Rim 2."
+  tab.click(cell(7))
+  tab.click("Take back")
+  expect tab.name_of(cell(7)) == "Rim 1: bare" and notice(tab) == ""
+}
+
 test "a drop on another ring or on a rooted leaf changes nothing" {
   tab = open_calm("/?plant=4")
   set_leaves(tab, [(7, 4)])
