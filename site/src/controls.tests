@@ -1,6 +1,8 @@
-import test_tabs { BrowserTab, css }
-import ./playing { answer_to, cell, notice, open_calm, slide, stack, touch }
-import ./rules/plants { Plant }
+import test_tabs { BrowserTab, css, wait }
+import ./playing {
+  answer_to, cell, let_it_rain, notice, open_calm, open_saved, slide, stack, touch,
+}
+import ./rules/plants { Plant, whole_trail }
 import ./rules/rosette { ring_of }
 import ./screens { Screen, is_within }
 import ./wording { ring_name }
@@ -41,4 +43,94 @@ test "on a phone, the last leaf brings Let it rain into view, and a swipe that t
   expect is_within(tab.bounding_box(css(".notice")), screen.window)
   tab.tap("Undo")
   expect tab.name_of(cell(9)).starts_with("Middle ring 3: height 1") and notice(tab) == ""
+}
+
+test "on a phone, a complete plant opens with Let it rain in view, however it was scrolled" {
+  set_time_limit(120s)
+  plant = each(whole_trail() + [:wild(:medium, 1), :wild(:large, 1)])
+  tab = open_saved(plant, answer_to(plant), on_phone: true)
+  screen = Screen(tab, (375, 667))
+  screen.expect_rain_with_whole_plant()
+  expect plant is :wild(_, _) or is_within(tab.bounding_box(css(".intro")), screen.window)
+
+  // With a hint, the page is left further down than it can go when it comes back.
+  for key in ["escape", "h"] {
+    tab.press(key)
+    screen.scroll_to_the_end()
+    tab.reload()
+    wait(1s)
+    screen.expect_rain_with_whole_plant()
+  }
+
+  tab.click("Plants")
+  tab.click("Today's plant")
+  screen.scroll_to_the_end()
+  tab.back()
+  screen.expect_rain_with_whole_plant()
+
+  screen.scroll_to_the_end()
+  tab.forward()
+  tab.back()
+  screen.expect_rain_with_whole_plant()
+}
+
+type LastMove = tap | drag | key | place_marks | frog | do_it | undo | redo | swap_after_rain
+
+// The plant starts with only this cell bare, and marked with its height.
+fn complete(screen: Screen, plant: Plant, number: Int, move: LastMove, prepare: fn()) {
+  (tab, height) = (screen.tab, answer_to(plant)[number])
+  tab.click(cell(number))
+  if move is :undo | :redo | :swap_after_rain { tab.press("m") }
+  match move {
+    :undo => tab.press("backspace")
+    :redo => tab.press("ctrl+z")
+    :swap_after_rain => let_it_rain(tab)
+    else => {}
+  }
+
+  prepare()
+  match move {
+    :tap => tab.tap(stack_for(plant, number))
+    :drag => tab.drag(stack_for(plant, number), cell(number))
+    :key => tab.press("{height}")
+    :place_marks => tab.tap("Place marks")
+    :frog => tab.tap("Ask the frog")
+    :do_it => for name in ["Show a step", "Do it"] { tab.tap(name) }
+    :undo => tab.tap("Undo")
+    :redo => tab.tap("Redo")
+    :swap_after_rain => tab.drag(cell(number), cell(swappable_with(plant, number)))
+  }
+}
+
+fn swappable_with(plant: Plant, number: Int) -> Int {
+  puzzle = plant.puzzle()
+  puzzle.rosette.cells_of(puzzle.rosette.rim).first_where(
+    other => not puzzle.is_rooted[other] and puzzle.answer[other] != puzzle.answer[number]
+  ) else panic("the rim has leaves of two heights")
+}
+
+// Plant 2 has the longest lesson, and plant 15 the most stacks.
+test "on a phone, any move that completes a plant leaves Let it rain in view, and an open hint too" {
+  set_time_limit(120s)
+  (plant, move) = (Plant.on_trail(each(2, 15)), each(LastMove.all))
+  puzzle = plant.puzzle()
+  last = puzzle.rosette.cells().last_where(number => not puzzle.is_rooted[number])
+    else panic("it has a leaf to place")
+  var heights = answer_to(plant), marks = List.filled(heights.size, List<Int>())
+  marks[last].push(heights[last])
+  heights[last] = 0
+  for (has_hint, is_scrolled) in [(true, false), (false, true), (true, true)] {
+    screen = Screen(open_saved(plant, heights, marks: marks, on_phone: true), (375, 667))
+    complete(screen, plant, last, move, () => {
+      if has_hint { screen.tab.press("h") }
+      if is_scrolled { screen.scroll_to_the_end() }
+    })
+
+    screen.expect_rain_with_whole_plant()
+    if has_hint and move != :do_it {
+      expect screen.shows_in_panel(screen.tab.bounding_box(css("#hint-words")))
+    }
+
+    screen.tab.close()
+  }
 }

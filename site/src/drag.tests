@@ -92,7 +92,7 @@ fn places() -> List<Text> {
   [cell(7), cell(14), cell(8), cell(9), stack("Rim", 4), stack("Rim", 2)]
 }
 
-test "whatever is chosen, a drag changes only the cells where it starts and ends, and no mark" {
+test "a drag changes no mark, and no cell but where it starts or ends, and loses no leaf in silence" {
   set_time_limit(120s)
   tab = open_with_marks()
   before = saved_attempt(tab)
@@ -104,6 +104,7 @@ test "whatever is chosen, a drag changes only the cells where it starts and ends
     tab.drag(from, to)
     after = saved_attempt(tab)
     expect after.marks == before.marks
+    if after.bare_count() > before.bare_count() { expect notice(tab).starts_with("Took back") }
     for number, leaf in after.leaves {
       expect leaf == before.leaves[number] or [from, to].has(cell(number))
     }
