@@ -13,6 +13,7 @@ It's a web page written in Stet, whose pages are experimental. It has only been 
 
 - Choose a leaf and a cell in either order, or drag. Drag one leaf onto another to swap them, or off the plant to take it back. The arrow keys and 1 to 6 work too.
 - On a touch screen, a pinch zooms wherever it starts. Two fingers never move a leaf or change a mark, and a second finger ends a drag, with the leaf left where it was.
+- A swipe can't be told from a drag, so one finger that starts on a movable leaf drags it, and doesn't scroll the page. If that takes the leaf off the plant, a notice says so, and Undo puts it back.
 - A tadpole's number is the depth that it needs, and a dry mark needs none. A cell with no clue may be wet or dry. A leaf whose number is on a dark disk is rooted.
 - **Pencil** (P) makes those same choices into marks, which mean "one of these". Take back on a bare cell rubs them out.
 - **Place marks** (M) gives each bare cell that has just one mark a leaf of that height, as long as its ring has one left.
@@ -69,6 +70,7 @@ Saving:
 - All that the page does and shows: drawing the stacks, the words of hints, steps, prompts and notices, the Pencil switch, the Place marks button, dragging, keys, undo, when it saves, and that only a right answer raises a plant.
 - That two fingers change nothing and a pinch zooms, from each pair of seven kinds of place. Touch has only been emulated.
 - That the plant is large enough to play in windows from 320 by 240 up.
+- That Let it rain is in view with every cell at 375 by 667, when any trail plant or two wild ones are opened complete, and after each kind of move that completes plant 2 or 15.
 - That a notice, a hint's words, and a step with its Do it are in view with the plant, in eight sizes of window, and that each lesson of the trail, and Place marks, are at 375 by 667.
 - What's on the canvas, which the tests read back from its pixels for a few plants:
   - every height and every tadpole's depth, by the shapes of the digits, on all three sizes of plant;
@@ -92,6 +94,7 @@ The frog's picture, the falling rain, the rings' edges and a row of six marks ha
 - A wild plant is named by its seed, so changing nursery.stet, deduction.stet or the choice among equal routes changes what old links lead to. So would a change to Stet's `random`. The record is there to catch that, so don't rewrite it to make a test pass.
 - A leaf that's dropped goes to the cell that a click there would choose. On a wall, or just outside the rim, it goes to the nearest.
 - A drag changes only the cells where it starts and ends, and never a mark. With a mouse, one from an empty stack is refused with a notice, whether or not Pencil is on, and one from a bare or rooted cell counts as a click there, unless that would mark it. A finger scrolls the page from those places.
+- A leaf that's dragged off the plant gets a notice, by finger or mouse. A swap and Take back get none.
 - A notice shows only while the plant has the leaves that it was about. It's under the buttons, or in a small window at the foot of the plant.
 - Whenever a hint opens or moves to another clue, the page scrolls just enough to show its title, its sentence and a way to the next hint with every cell. In a small window those come first in the panel, with a Next button of their own, so they cover nothing. The side view stays under the buttons, and may need scrolling to. In a narrow window that's under about 370 pixels high there isn't always room for both, so the plant keeps a size that can be played, and its top goes out of view.
 - A pool needn't show every equally low way out. A stream takes only the shortest from each wet cell, so the first plant has three leaves of 3, and one stream.
@@ -120,6 +123,7 @@ The frog's picture, the falling rain, the rings' edges and a row of six marks ha
 - Do it leaves the marks under a leaf that it places. If a cell is marked with a height that has run out, that mark goes only when a step's reason covers it.
 - A step's words are placed and scrolled to as a hint's are. In a low, narrow window they're in smaller type, and a chain longer than any seen so far would scroll in its own box.
 - In a narrow window over 512 pixels high, a trail plant's title and lesson go above the plant, so that the supply stays straight under it.
+- In such a window, a complete, dry plant has its buttons before its stacks, which are all empty. When a move completes it or it's opened, the page scrolls just enough to show Let it rain with every cell. If both don't fit, the cells win.
 - A hint and a step replace each other. Any move, Escape or the rain closes a step. Choosing another cell doesn't, and a step never changes which cell is chosen.
 - The page uses Stet's look, icons, dialog, tooltips, shortcuts and undo. It leaves out extra/sortable, which reorders a list, since leaves are dropped on fixed cells of a canvas. It leaves out toasts, since a refusal belongs where it covers neither a cell nor the supply. It leaves out extra/data_table, since the unfinished plants are buttons in one order, with nothing to sort or filter.
 

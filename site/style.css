@@ -119,6 +119,11 @@ body { margin: 0; background: var(--bark); }
   .game > .intro .lesson { margin: 0; font-size: 0.85rem; line-height: 1.25; }
 }
 
+/* Once the plant is complete its stacks are all empty, so app.stet may put them after the buttons. */
+
+.game.rain-first .supply { display: contents; }
+.rain-first :is(.lead, .tools, .main-buttons) { order: -1; }
+
 @media (max-height: 32rem) {
   .panel { padding-top: 0.5rem; }
   .intro { order: 1; }

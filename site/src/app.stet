@@ -1,3 +1,4 @@
+import browser
 import router
 import widgets/tooltips { Tooltips }
 import ./board { Board }
@@ -37,11 +38,27 @@ task follow_window {
   }
 }
 
+// There, Let it rain would be below the screen, and a swipe to reach it could drag a leaf instead.
+live is_rain_first = @is_tall_and_narrow and game.weather == :dry and game.attempt.is_complete()
+
+// A hint may have pushed the button down, or the player may have scrolled away from the plant.
+task show_the_way_to_rain {
+  run while @is_rain_first
+  restart on game.plant
+
+  // After Back or a reload, the router scrolls to where the page was left. If the page has become
+  // too short for that, it goes on trying until it hears the wheel or some other input.
+  await sleep(0ms)
+  _ = await window.dispatch_event(Event("wheel"))
+  Window.scroll_into_view("rain")
+  Window.scroll_into_view("board")
+}
+
 view Page() {
   // Above the plant, a lesson is on the first screen, and doesn't part the plant from the supply.
   is_lesson_on_top = @is_tall_and_narrow and game.plant is :on_trail(_)
 
-  <main class="game dark" on.keydown={keyboard.press(event)}>
+  <main class="game dark" class.rain-first={@is_rain_first} on.keydown={keyboard.press(event)}>
     <Masthead/>
     if is_lesson_on_top { <Intro/> }
     <Board/>

@@ -16,7 +16,7 @@
   font-weight: 600;
 }
 
-#rain { flex-basis: 100%; }
+#rain { flex-basis: 100%; scroll-margin-bottom: 0.5rem; }
 #rain:disabled { color: var(--faint); opacity: 0.75; }
 #rain.bright { background: linear-gradient(#8be3fb, #4bbde8); color: #06304d; }
 .main-buttons button:enabled:hover { filter: brightness(1.12); }

@@ -59,7 +59,7 @@ pub fn finish(event: PointerEvent) {
   if not was_dragged { return }
   target = cell_under(event.client_x, event.client_y) else cell_near(event.client_x, event.client_y)
   match (held.leaf, held.from) {
-    (some(_), some(from)) => hand.move_leaf(from, target)
+    (some(leaf), some(from)) => hand.move_leaf(leaf, from, target)
     (some(leaf), none) => if target is some(cell) { hand.put(leaf, cell) }
     (none, none) => hand.refuse_empty_stack()
 

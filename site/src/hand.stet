@@ -149,11 +149,15 @@ pub fn take_back() {
   game.take_back(cell) catch reason { say(wording.refusal(reason)) }
 }
 
-// With nowhere to go, the leaf goes back to the supply.
-pub fn move_leaf(from: Cell, to: Cell?) {
+// With nowhere to go, the leaf goes back to the supply. That may have been a swipe to scroll, so
+// the player is told.
+pub fn move_leaf(leaf: Leaf, from: Cell, to: Cell?) {
   (if to is some(cell) { game.swap(from, cell) } else { game.lift(from) }) catch reason {
     say(wording.refusal(reason))
+    return
   }
+
+  if to is none { say(wording.took_back(game.rosette, from, leaf.height)) }
 }
 
 // The frog makes one move, and the cell is selected to show where.

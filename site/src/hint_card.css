@@ -34,7 +34,7 @@ p { line-height: 1.4; }
     background: var(--well);
   }
 
-  #hint-words { order: -1; gap: 0; scroll-margin-block: 1rem 0.25rem; }
+  #hint-words { order: -2; gap: 0; scroll-margin-block: 1rem 0.25rem; }
   p { font-size: 0.875rem; line-height: 1.3; }
 
   .next {

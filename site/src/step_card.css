@@ -29,7 +29,7 @@ p { margin: 0; line-height: 1.4; }
 @media (max-width: 50rem) and (orientation: portrait), (width < 40rem), (max-height: 40rem) {
   .step {
     flex: none;
-    order: -1;
+    order: -2;
     gap: 0.15rem;
     padding: 0.25rem 0.4rem 0.45rem 0.7rem;
     scroll-margin-block: 1rem 0.25rem;

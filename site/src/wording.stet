@@ -55,6 +55,10 @@ pub table refusal(reason: Refusal) -> Str {
   :never_given     => "This ring was given no leaf of that height."
 }
 
+pub fn took_back(rosette: Rosette, cell: Cell, height: Height) -> Text {
+  "Took back the {height} from {cell_name(rosette, cell)}."
+}
+
 pub fn placed_marks(placed: Int, left_bare: Int) -> Text {
   done = "Placed {placed.with_noun("leaf", "leaves")}."
   if left_bare == 0 { return done }
