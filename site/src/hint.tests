@@ -67,6 +67,45 @@ test "a hint doesn't invent a way out across bare cells" {
   expect heading(tab) == ["No way out yet", "Inner ring 1"] and tab.count(css(".column")) == 0
 }
 
+fn trace_with_leaf(address: Str, number: Int, height: Int) -> BrowserTab {
+  tab = open_calm(address)
+  set_leaf(tab, number, height)
+  tab.click(cell(number))
+  tab.click("Hint")
+  tab
+}
+
+test "a hint blames a tadpole's own leaf if no wall could hold its water, and still draws the route" {
+  tab = trace_with_leaf("/?plant=4", 1, 5)
+  too_tall =
+    "This tadpole needs water 2 deep, and water can't stand above 6, so its leaf can be 4 at most."
+  expect heading(tab) == ["Too tall a leaf", "Inner ring 1"] and explanation(tab) == too_tall
+  expect route(tab).starts_with("The route: Inner ring 1, ") and route(tab).ends_with(", and out")
+  set_leaf(tab, 1, 3)
+  expect heading(tab) == ["A leak", "Inner ring 1"]
+  expect explanation(tab) == "This tadpole needs the water to stand at 5, but it escapes at 4."
+
+  set_leaves(tab, [(1, 5), (4, 3), (6, 1), (7, 4), (8, 4), (14, 2)])
+  let_it_rain(tab)
+  tab.click(cell(1))
+  expect heading(tab) == ["Too tall a leaf", "Inner ring 1"] and explanation(tab) == too_tall
+}
+
+test "a leaf is too tall even before it has a way out" {
+  tab = trace_with_leaf("/?plant=13", 5, 4)
+  expect heading(tab) == ["Too tall a leaf", "Inner ring 5"] and tab.count(css(".column")) == 0
+  expect explanation(tab)
+    == "This tadpole needs water 3 deep, and water can't stand above 6, so its leaf can be 3 at most."
+  set_leaf(tab, 5, 3)
+  expect heading(tab) == ["No way out yet", "Inner ring 5"]
+}
+
+test "a leaf that needs water at just 6 isn't too tall" {
+  tab = trace_with_leaf("/?plant=8", 3, 5)
+  expect heading(tab) == ["A leak", "Inner ring 3"]
+  expect explanation(tab) == "This tadpole needs the water to stand at 6, but it escapes at 5."
+}
+
 test "a hint starts at the selected clue, and says whether a dry mark drains" {
   tab = open_calm("/?plant=4")
   set_leaves(tab, [(4, 3), (14, 4)])
