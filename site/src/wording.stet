@@ -3,7 +3,7 @@ import ./rules/advice { Advice }
 import ./rules/attempt { Attempt, Refusal }
 import ./rules/findings { Finding }
 import ./rules/rosette { Cell, Ring, Rosette, ring_of }
-import ./rules/routes { Height }
+import ./rules/routes { Height, tallest }
 
 pub fn ring_name(rosette: Rosette, ring: Ring) -> Text {
   if ring == rosette.rim { return "Rim" }
@@ -89,6 +89,9 @@ pub fn hint(attempt: Attempt, cell: Cell, found: Finding?) -> (Text, Text) {
 }
 
 fn tadpole_hint(finding: Finding, is_complete: Bool) -> (Text, Text) {
+  // No wall could hold water any higher, so the player is never sent to build one.
+  proved require finding.height + finding.wanted <= tallest
+
   needs = "This tadpole needs the water to stand at {finding.height + finding.wanted}"
   lowest = lowest_escape(finding, is_complete)
   match finding.outcome() {
