@@ -26,9 +26,9 @@ Your leaves and marks are saved in the browser. The address names the plant, so 
 
 ## The rules, and what's proved
 
-These are proved for every plant and every arrangement of its leaves. The claims are in site/src/rules, where routes.stet and answers.stet define their terms. They have two limits:
+These are proved for every plant and every arrangement of its leaves. The claims are in site/src/rules, where routes.stet and answers.stet define their terms, apart from those about a hint's words, which are in site/src/wording.stet. They have two limits:
 
-- They stop at the rules. None says what the page draws or puts into words, that a button calls the right rule with the right plant, or what Undo and Redo do.
+- Those aside, they stop at the rules. None says what the page draws or puts into words, that a button calls the right rule with the right plant, or what Undo and Redo do.
 - Most say that a result is right, and not that there always is one. That a wild plant gets grown, and that there's always a step to show, are only tested.
 
 The plant and its water:
@@ -50,6 +50,7 @@ Leaves and marks:
 
 Help:
 
+- **A hint is titled "Too tall a leaf" just when the tadpole's leaf and depth add up to more than 6.** No other hint is worded for a tadpole that needs water above 6. The sentences themselves, and the numbers in them, are only tested.
 - **The frog is right.** A leaf that she takes back doesn't belong in that cell, and one that she places does. Her move is never refused, and she has none just when the attempt is solved.
 - **A step points out mistakes first.** It names a wrong leaf just when there is one. Marks that it calls wrong do leave out the right height, and nothing is deduced while a bare cell has such marks. It says to let it rain only when every leaf is right.
 - **A step's deduction never rules out the right leaf.** What each of its reasons concludes follows from the clues, the supply, and your leaves and marks. The cells, levels and counts that a reason cites are checked on every call.
@@ -90,6 +91,7 @@ The frog's picture, the falling rain, the rings' edges and a row of six marks ha
 ## Decisions
 
 - The brief doesn't say what a hint means while some cells are bare. Here a route crosses only leaves that are in place, so a leak is certain, while "right" and "too deep" are marked "so far".
+- Water can't stand above 6, so if a tadpole's leaf and depth add up to more, its hint blames the leaf, with or without a way out. Its route, side view, cross and place among the hints are still those of a leak, or of a clue with no way out yet.
 - Heights run from 1 to 6. The heart is always rooted, since a ring of one leaves nothing to decide.
 - A wild plant is named by its seed, so changing nursery.stet, deduction.stet or the choice among equal routes changes what old links lead to. So would a change to Stet's `random`. The record is there to catch that, so don't rewrite it to make a test pass.
 - A leaf that's dropped goes to the cell that a click there would choose. On a wall, or just outside the rim, it goes to the nearest.

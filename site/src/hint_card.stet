@@ -7,7 +7,7 @@ import ./side_view { SideView }
 import ./wording
 
 pub view HintCard(cell: Cell) {
-  (title, detail) = wording.hint(game.attempt, cell, hint.finding)
+  (title, detail) = wording.hint(game.attempt, cell)
 
   <div class="hint" class.leak={hint.finding?.outcome() == :leaks}>
     <div id="hint-words">

@@ -104,6 +104,17 @@ test "in any window, however a hint opens or moves, it can be read with the whol
   expect is_within(tab.bounding_box(css(".notice")), screen.window)
 }
 
+// This is the longest of a hint's sentences.
+test "in any window, the hint for too tall a leaf can be read with the whole plant" {
+  set_time_limit(120s)
+  tab = open_saved(:on_trail(13), [0, 0, 0, 0, 0, 4])
+  screen = Screen(tab, each(window_sizes))
+  tab.click(cell(5))
+  tab.press("h")
+  screen.expect_readable_hint()
+  expect screen.words()[0] == "Too tall a leaf"
+}
+
 test "a raised plant's verdict doesn't push the way to the next hint out of view" {
   tab = open_saved(:on_trail(14), answer_to(:on_trail(14)))
   screen = Screen(tab, (1280, 641))

@@ -1,7 +1,7 @@
 // The words that the page uses for cells, hints, and moves that can't be made.
 import ./rules/advice { Advice }
 import ./rules/attempt { Attempt, Refusal }
-import ./rules/findings { Finding }
+import ./rules/findings { Finding, findings }
 import ./rules/rosette { Cell, Ring, Rosette, ring_of }
 import ./rules/routes { Height, tallest }
 
@@ -70,12 +70,26 @@ pub fn describe_route(attempt: Attempt, route: [Cell]) -> Text {
 }
 
 // A hint's title and its explanation.
-pub fn hint(attempt: Attempt, cell: Cell, found: Finding?) -> (Text, Text) {
-  if attempt.leaves[cell] is none {
-    return ("Nothing to trace yet", "Give this cell a leaf, and a hint can follow its water out.")
+pub fn hint(attempt: Attempt, cell: Cell) -> (Text, Text) {
+  claim (result.0 == "Too tall a leaf")
+    == (attempt.leaves[cell] is some(leaf)
+      and attempt.puzzle.clues[cell] is some(clue)
+      and leaf + clue > 6)
+
+  height = attempt.leaves[cell]
+    else return (
+      "Nothing to trace yet",
+      "Give this cell a leaf, and a hint can follow its water out.",
+    )
+
+  if attempt.puzzle.clues[cell] is some(depth) and height + depth > tallest {
+    return (
+      "Too tall a leaf",
+      "This tadpole needs water {depth} deep, and water can't stand above {tallest}, so its leaf can be {tallest - depth} at most.",
+    )
   }
 
-  finding = found
+  finding = findings(attempt)[cell]
     else return (
       "No way out yet",
       "A hint only crosses leaves that are in place, and none lead from here to the rim.",
