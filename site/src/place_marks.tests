@@ -42,6 +42,24 @@ test "each single mark becomes a leaf, in one move that's undone, redone and sav
   expect names(tab, [1, 4, 7, 8]) == placed
 }
 
+test "once the notice has gone, neither steps nor Redo bring it back with the leaves" {
+  tab = open_calm("/?plant=4")
+  set_marks(tab, 1, [1])
+  set_marks(tab, 7, [4])
+  tab.click("Place marks")
+  expect notice(tab) == "Placed 2 leaves."
+  tab.click("Undo")
+  expect notice(tab) == ""
+  if each(true, false) {
+    for name in ["Show a step", "Do it", "Show a step", "Do it"] { tab.click(name) }
+  } else {
+    tab.click("Redo")
+  }
+
+  expect names(tab, [1, 7]) == ["Inner ring 1: height 1, tadpole needs depth 2", "Rim 1: height 4"]
+  expect notice(tab) == ""
+}
+
 test "a wrong mark is placed without comment, and Pencil and the chosen cell stay as they are" {
   tab = open_calm("/?plant=4")
   tab.click("Pencil")
