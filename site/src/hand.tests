@@ -1,6 +1,6 @@
 import test_tabs { BrowserTab, css, wait }
 import ./playing {
-  answer_to, cell, notice, open_calm, open_saved, set_leaf, set_leaves, stack, supply,
+  answer_to, cell, notice, open_calm, open_saved, set_leaf, set_leaves, set_marks, stack, supply,
 }
 
 with test_tabs
@@ -98,6 +98,49 @@ test "a notice goes as soon as the leaves change, however they do" {
   tab.press(each("r", "5"))
   expect notice(tab) != ""
   make_change(tab, each(Change.all))
+  expect notice(tab) == ""
+}
+
+type Cause = refusal | no_rain | frog | place_marks | drag_off | empty_stack
+
+fn cause_notice(tab: BrowserTab, cause: Cause) {
+  match cause {
+    :refusal => tab.press("5")
+    :no_rain => tab.press("r")
+    :frog => tab.click("Ask the frog")
+    :place_marks => tab.press("m")
+    :drag_off => tab.drag(cell(8), css("h2"))
+    :empty_stack => tab.drag(stack("Rim", 2), cell(14))
+  }
+}
+
+type RoundTrip = undo_and_redo | start_over_and_undo | step_and_undo | other_tab | other_plant
+
+fn go_and_come_back(tab: BrowserTab, trip: RoundTrip) {
+  match trip {
+    :undo_and_redo => for name in ["Undo", "Redo"] { tab.click(name) }
+    :start_over_and_undo => for name in ["Start over", "Undo"] { tab.click(name) }
+    :step_and_undo => for name in ["Show a step", "Do it", "Undo"] { tab.click(name) }
+    :other_tab => set_marks(open_calm("/?plant=4"), 4, [3, 3])
+    :other_plant => {
+      for name in ["Plants", "1. First cup"] { tab.click(name) }
+      tab.back()
+    }
+  }
+
+  wait(1s)
+}
+
+test "a notice that has gone stays gone, however the same leaves and marks come back" {
+  set_time_limit(120s)
+  tab = open_calm("/?plant=4")
+  set_leaf(tab, 8, 2)
+  set_marks(tab, 7, [4])
+  cause_notice(tab, each(Cause.all))
+  expect notice(tab) != ""
+  before = tab.stored(:local, "progress")
+  go_and_come_back(tab, each(RoundTrip.all))
+  expect tab.stored(:local, "progress") == before
   expect notice(tab) == ""
 }
 
