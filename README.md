@@ -97,7 +97,7 @@ The frog's picture, the falling rain, the rings' edges and a row of six marks ha
 - A leaf that's dropped goes to the cell that a click there would choose. On a wall, or just outside the rim, it goes to the nearest.
 - A drag changes only the cells where it starts and ends, and never a mark. With a mouse, one from an empty stack is refused with a notice, whether or not Pencil is on, and one from a bare or rooted cell counts as a click there, unless that would mark it. A finger scrolls the page from those places.
 - A leaf that's dragged off the plant gets a notice, by finger or mouse. A swap and Take back get none.
-- A notice shows only while the plant has the leaves that it was about. It's under the buttons, or in a small window at the foot of the plant.
+- A notice is about the last move, made or refused. It goes for good when a leaf or a mark next changes, something is chosen or Escape is pressed. Asking for a hint or a step, or switching Pencil, doesn't take it away. It's under the buttons, or in a small window at the foot of the plant.
 - Whenever a hint opens or moves to another clue, the page scrolls just enough to show its title, its sentence and a way to the next hint with every cell. In a small window those come first in the panel, with a Next button of their own, so they cover nothing. The side view stays under the buttons, and may need scrolling to. In a narrow window that's under about 370 pixels high there isn't always room for both, so the plant keeps a size that can be played, and its top goes out of view.
 - A pool needn't show every equally low way out. A stream takes only the shortest from each wet cell, so the first plant has three leaves of 3, and one stream.
 - Streams have no outline, so in water that's 1 deep only their white flecks show.

@@ -26,6 +26,9 @@ pub var attempt = @progress.resume(@plant, @plant.puzzle())
 pub var weather = weather_on_arrival()
 var history = undo.History<Attempt>.new()
 
+// This goes up whenever the attempt changes, even back to what it once was.
+pub var revision = 0
+
 pub live rosette = @attempt.puzzle.rosette
 pub live can_undo = @history.can_undo()
 pub live can_redo = @history.can_redo()
@@ -69,6 +72,7 @@ fn take_up(take resumed: Attempt) {
   dry_off()
   @history.clear()
   @attempt = resumed
+  @revision += 1
   @weather = weather_on_arrival()
 }
 
@@ -146,6 +150,7 @@ fn move_on_to(take next: Attempt) {
 }
 
 fn after_move() {
+  @revision += 1
   dry_off()
   (played, latest) = (@plant, @attempt)
   @saved.change(it => it.keep(played, latest))

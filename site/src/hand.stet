@@ -2,7 +2,6 @@
 // order. With the pencil on, the leaf's height is only marked there.
 import ./game
 import ./rules/advice
-import ./rules/attempt { Attempt }
 import ./rules/rosette { Cell, Ring, ring_of }
 import ./rules/routes { Height }
 import ./wording
@@ -18,13 +17,13 @@ pub var is_pencil_on = false
 // Where the keyboard goes back to. Every rosette has a heart, so it starts there.
 pub var last_cell: Cell = 0
 
-// Undo or another tab can change the leaves, and a remark is only true of those it was made about.
-data Remark { text: Text, about: Attempt }
+// A remark lasts until the leaves or marks next change, as Undo or another tab can make them.
+data Remark { text: Text, revision: Int }
 
 var remark: Remark? = none
 
-// Why the last move couldn't be made, or what the frog did. It's usually empty.
-pub live notice: Text = if @remark is some(remark) and remark.about == game.attempt {
+// Why the last move couldn't be made, or what it did. It's usually empty.
+pub live notice: Text = if @remark is some(remark) and remark.revision == game.revision {
   remark.text
 } else {
   ""
@@ -48,7 +47,7 @@ pub fn toggle_pencil() {
   if @choice is :leaf(_) and @held is none { let_go() }
 }
 
-fn say(text: Str) { @remark = Remark { text, about: game.attempt } }
+fn say(text: Str) { @remark = Remark { text, revision: game.revision } }
 
 pub fn let_go() {
   @choice = :nothing
