@@ -50,7 +50,7 @@ Leaves and marks:
 
 Help:
 
-- **A hint is titled "Too tall a leaf" just when the tadpole's leaf and depth add up to more than 6.** No other hint is worded for a tadpole that needs water above 6. The sentences themselves, and the numbers in them, are only tested.
+- **A hint is titled "Too tall a leaf" just when the tadpole's leaf and depth add up to more than 6.** The hints that say where a tadpole's water has to stand are given only if that's 6 or lower. Their sentences, and the numbers in them, are only tested.
 - **The frog is right.** A leaf that she takes back doesn't belong in that cell, and one that she places does. Her move is never refused, and she has none just when the attempt is solved.
 - **A step points out mistakes first.** It names a wrong leaf just when there is one. Marks that it calls wrong do leave out the right height, and nothing is deduced while a bare cell has such marks. It says to let it rain only when every leaf is right.
 - **A step's deduction never rules out the right leaf.** What each of its reasons concludes follows from the clues, the supply, and your leaves and marks. The cells, levels and counts that a reason cites are checked on every call.

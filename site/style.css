@@ -123,6 +123,7 @@ body { margin: 0; background: var(--bark); }
 
 .game.rain-first .supply { display: contents; }
 .rain-first :is(.lead, .tools, .main-buttons) { order: -1; }
+.rain-first.stretched { padding-bottom: 100dvh; }
 
 @media (max-height: 32rem) {
   .panel { padding-top: 0.5rem; }

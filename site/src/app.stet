@@ -1,4 +1,3 @@
-import browser
 import router
 import widgets/tooltips { Tooltips }
 import ./board { Board }
@@ -41,15 +40,18 @@ task follow_window {
 // There, Let it rain would be below the screen, and a swipe to reach it could drag a leaf instead.
 live is_rain_first = @is_tall_and_narrow and game.weather == :dry and game.attempt.is_complete()
 
+// After Back or a reload, the router scrolls to where the page was left, and goes on trying for as
+// long as the page is too short. So the page is made long enough until that's over.
+var is_stretched = false
+
 // A hint may have pushed the button down, or the player may have scrolled away from the plant.
 task show_the_way_to_rain {
   run while @is_rain_first
   restart on game.plant
 
-  // After Back or a reload, the router scrolls to where the page was left. If the page has become
-  // too short for that, it goes on trying until it hears the wheel or some other input.
+  @is_stretched = true
   await sleep(0ms)
-  _ = await window.dispatch_event(Event("wheel"))
+  @is_stretched = false
   Window.scroll_into_view("rain")
   Window.scroll_into_view("board")
 }
@@ -58,7 +60,12 @@ view Page() {
   // Above the plant, a lesson is on the first screen, and doesn't part the plant from the supply.
   is_lesson_on_top = @is_tall_and_narrow and game.plant is :on_trail(_)
 
-  <main class="game dark" class.rain-first={@is_rain_first} on.keydown={keyboard.press(event)}>
+  <main
+    class="game dark"
+    class.rain-first={@is_rain_first}
+    class.stretched={@is_stretched}
+    on.keydown={keyboard.press(event)}
+  >
     <Masthead/>
     if is_lesson_on_top { <Intro/> }
     <Board/>

@@ -68,9 +68,11 @@ test "on a phone, a complete plant opens with Let it rain in view, however it wa
   tab.back()
   screen.expect_rain_with_whole_plant()
 
+  tab.press("h")
   screen.scroll_to_the_end()
   tab.forward()
   tab.back()
+  wait(1s)
   screen.expect_rain_with_whole_plant()
 }
 
