@@ -1,5 +1,5 @@
 import json
-import test_tabs { BrowserTab, css }
+import test_tabs { BrowserTab, css, wait }
 import ./playing { cell, notice, open_calm, open_saved, set_leaves, set_marks, stack, supply }
 import ./rules/attempt { Attempt }
 import ./rules/plants { Plant }
@@ -181,4 +181,31 @@ test "a leaf that's dropped in any corner of a cell goes where a click there wou
     tab.pointer_up()
     expect report_and_undo(tab, loose) == clicked
   }
+}
+
+test "a leaf from a stack goes back if it's dropped far away, and to the nearest cell if not" {
+  tab = open_calm("/?plant=4")
+  tab.drag(stack("Rim", 4), css("h1"))
+  expect supply(tab)[1] == "4×2" and notice(tab) == "" and tab.is_disabled("Undo")
+  tab.hover(stack("Rim", 4))
+  tab.pointer_down()
+  tab.point_at(cell(7), tab.bounding_box(cell(7)).width / 2.0, -10.0)
+  tab.pointer_up()
+  expect tab.name_of(cell(7)) == "Rim 1: height 4"
+}
+
+test "a move that's made during a drag ends it, and a refused one doesn't" {
+  tab = open_calm("/?plant=4")
+  set_leaves(tab, [(7, 4), (8, 2)])
+  tab.hover(cell(7))
+  tab.pointer_down()
+  tab.point_at(cell(14), 60.0, 60.0)
+  tab.press("r")
+  expect tab.texts(css(".carried")) == ["4"]
+  if each(true, false) { tab.press("ctrl+z") } else { set_marks(open_calm("/?plant=4"), 4, [3]) }
+  wait(1s)
+  expect tab.count(css(".carried")) == 0
+  tab.pointer_up()
+  expect tab.name_of(cell(7)) == "Rim 1: height 4" and tab.name_of(cell(14)) == "Rim 8: bare"
+  expect tab.count(css("[aria-pressed=true]")) == 0
 }

@@ -182,3 +182,36 @@ test "whichever cell is selected, doing as the prompt says places a leaf and cha
   expect cells.filter(number => tab.name_of(cell(number)) != before[number]) == [target]
   expect before[target].contains("bare")
 }
+
+test "an arrow key puts down the leaf in hand" {
+  tab = open_calm("/?plant=4")
+  tab.click(stack("Rim", 4))
+  tab.press("up")
+  tab.click(cell(7))
+  expect tab.name_of(cell(7)) == "Rim 1: bare" and tab.attribute(cell(7), "aria-pressed") == "true"
+  expect tab.is_disabled("Undo")
+}
+
+test "a click on the foliage puts down the leaf in hand" {
+  tab = open_calm("/?plant=4")
+  tab.click(stack("Rim", 4))
+  expect not tab.is_visible(leaf_first)
+  tab.point_at(css("#scene"), 10.0, 10.0)
+  tab.pointer_down()
+  tab.pointer_up()
+  expect tab.is_visible(leaf_first)
+  tab.click(cell(7))
+  expect tab.name_of(cell(7)) == "Rim 1: bare"
+}
+
+test "a notice outlasts Hint, Show a step and Pencil, and goes when a cell is chosen" {
+  tab = open_calm("/?plant=4")
+  tab.click(cell(7))
+  for key in ["5", "h", "s", "p"] {
+    tab.press(key)
+    expect notice(tab) == "This ring's supply has no leaf of that height left."
+  }
+
+  tab.click(cell(8))
+  expect notice(tab) == "" and tab.count(css(".step")) == 1
+}

@@ -1,5 +1,5 @@
 import test_tabs { css, wait }
-import ./playing { cell, notice, open_calm }
+import ./playing { cell, notice, open_calm, supply }
 
 with test_tabs
 
@@ -60,4 +60,15 @@ test "the help explains Place marks, and lists its key" {
   tab.click("Keys")
   row = tab.texts(css(".shortcuts dt")).find("Place marks") else panic("it isn't listed")
   expect tab.texts(css(".shortcuts dd"))[row] == "M"
+}
+
+test "Delete takes a leaf back, and the keys for Undo and Redo bring it and take it again" {
+  tab = open_calm("/?plant=4")
+  tab.click(cell(7))
+  for key in ["4", "delete"] { tab.press(key) }
+  expect tab.name_of(cell(7)) == "Rim 1: bare" and supply(tab)[1] == "4×2" and notice(tab) == ""
+  tab.press("ctrl+z")
+  expect tab.name_of(cell(7)) == "Rim 1: height 4" and notice(tab) == ""
+  tab.press("ctrl+shift+z")
+  expect tab.name_of(cell(7)) == "Rim 1: bare" and notice(tab) == ""
 }

@@ -121,3 +121,16 @@ test "the keys still work while the switch has the focus" {
   tab.press("p")
   expect marks(tab, 1) == "3" and not tab.is_checked("Pencil")
 }
+
+test "switching Pencil off drops a height that has run out, and another plant leaves it on" {
+  tab = open_calm("/?plant=4")
+  set_leaf(tab, 14, 2)
+  tab.click("Pencil")
+  tab.click(stack("Rim", 2))
+  expect tab.texts(css(".prompt")) == ["Now choose a cell to mark with 2."]
+  for _ in 0..2 { tab.click("Pencil") }
+  expect tab.count(css("[aria-pressed=true]")) == 0
+  expect tab.texts(css(".prompt")) == ["Choose a bare cell and a height to mark."]
+  for name in ["Plants", "1. First cup"] { tab.click(name) }
+  expect tab.texts(css("h2")) == ["First cup"] and tab.is_checked("Pencil")
+}

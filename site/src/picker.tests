@@ -222,3 +222,16 @@ test "a hundred unfinished plants come after the buttons that grow one, and the 
   tab.click(last)
   expect tab.address() == "/?plant=large-0"
 }
+
+test "the trail's last plant, and a wild one, lead on to a wild plant of the same size" {
+  (plant, title, cell_count) = each(
+    (Plant.on_trail(15), "A large wild plant", 37),
+    (Plant.wild(:medium, 5), "A medium wild plant", 19),
+  )
+  tab = open_saved(plant, answer_to(plant))
+  let_it_rain(tab)
+  expect tab.texts(css(".won button")) == ["Grow a wild plant"]
+  tab.click("Grow a wild plant")
+  expect tab.texts(css("h2")) == [title] and tab.count(css("#board button")) == cell_count
+  expect tab.address() != "/?plant={plant.name()}"
+}
