@@ -133,7 +133,7 @@ The frog's picture, the falling rain, the rings' edges and a row of six marks ha
 
 | In site/src | What it has |
 |-|-|
-| rules/ | The rosette, water, puzzles, attempts, the solver and the nursery. soundness.stet is the solver's proof. For a step, outlook.stet has what's on show, search.stet proposes reasons, reasons.stet checks them and steps.stet chooses one, and validity.stet and progressing.stet are their proofs. There are no vars or views here. |
+| rules/ | The rosette, water, puzzles, attempts, the solver and the nursery. soundness.stet is the solver's proof. For a step, outlook.stet has what's on show, search.stet proposes reasons, reasons.stet checks them and steps.stet chooses one, and validity.stet and step_proofs.stet are their proofs. There are no vars or views here. |
 | picture/ | Painting one frame of the canvas from a `Scene` |
 | game, hand, hint, step, drag | The page's state, and the moves that change it |
 | painter | The loop that turns that state into scenes |

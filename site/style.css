@@ -19,7 +19,7 @@
 
 body { margin: 0; background: var(--bark); }
 
-/* A leaf from the supply. Its colors are those in src/picture/colors.stet. */
+/* A leaf from the supply. */
 
 .leaf {
   display: grid;
@@ -33,6 +33,8 @@ body { margin: 0; background: var(--bark); }
   font-size: 1.25rem;
   font-weight: 700;
 }
+
+/* These are a copy of the canvas's `leaf_colors`, in src/picture/colors.stet. */
 
 .height-1 { --leaf: #7d2a5c; --figure: var(--cream); }
 .height-2 { --leaf: #b8395f; --figure: var(--cream); }

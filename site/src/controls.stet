@@ -24,7 +24,7 @@ pub view Controls() {
       aria-label="Undo"
       data-tip="Undo"
       disabled={not game.can_undo}
-      on.click={game.step_back()}
+      on.click={game.undo()}
     >
       <Icon name={icons.undo_2}/>
     </button>
@@ -33,7 +33,7 @@ pub view Controls() {
       aria-label="Redo"
       data-tip="Redo"
       disabled={not game.can_redo}
-      on.click={game.step_forward()}
+      on.click={game.redo()}
     >
       <Icon name={icons.redo_2}/>
     </button>

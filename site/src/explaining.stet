@@ -79,7 +79,7 @@ fn Teller.at(self, cell: Cell) -> Text {
 fn Teller.link(self, link: Link) -> Text {
   (cell, at) = (link.cell, @at(link.cell))
   said = match link.reason {
-    :too_deep => "Water can't stand above {tallest}, since no leaf is taller."
+    :above_tallest => "Water can't stand above {tallest}, since no leaf is taller."
     :spoken_for(stacks, takers) => @supply(cell, stacks, takers)
     :pool(inflow) => "{@pool(inflow)} {@meets_pool(cell, inflow)}"
     :drain(outflow) =>

@@ -1,7 +1,7 @@
 // The plant that's being played, and the weather on it.
 import router
 import storage
-import extra/undo
+import extra/undo as undo_history
 import ./rules/attempt { Attempt }
 import ./rules/findings { findings, is_solved }
 import ./rules/overflow
@@ -24,7 +24,7 @@ pub live progress = @saved.value
 pub var plant = plant_in_address()
 pub var attempt = @progress.resume(@plant, @plant.puzzle())
 pub var weather = weather_on_arrival()
-var history = undo.History<Attempt>.new()
+var history = undo_history.History<Attempt>.new()
 
 // This goes up whenever the attempt changes, even back to what it once was.
 pub var revision = 0
@@ -134,11 +134,11 @@ pub fn make(step: Step) {
 
 pub fn clear() { move_on_to(Attempt(@attempt.puzzle)) }
 
-pub fn step_back() {
+pub fn undo() {
   if @history.undo(edit @attempt) { after_move() }
 }
 
-pub fn step_forward() {
+pub fn redo() {
   if @history.redo(edit @attempt) { after_move() }
 }
 

@@ -51,8 +51,8 @@ fn run(command: Action) {
     :hint => hint.show_next()
     :step => step.show()
     :rain => hand.ask_for_rain()
-    :undo => game.step_back()
-    :redo => game.step_forward()
+    :undo => game.undo()
+    :redo => game.redo()
   }
 }
 

@@ -1,4 +1,4 @@
-// What the marks on the plant mean.
+// What the plant's tadpoles, dry marks and dark disks mean.
 
 pub view Legend() {
   <dl class="legend">

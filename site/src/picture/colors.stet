@@ -1,4 +1,4 @@
-// The picture's colors. The page's chips and charts take their leaf colors from here too.
+// The picture's colors.
 import ../rules/rosette { Ring, Rosette }
 
 pub data Color { red: F64, green: F64, blue: F64 }
@@ -24,6 +24,7 @@ pub fn Color.css(self, opacity: F64 = 1.0) -> Text {
 }
 
 // From a bare cell up to the tallest leaf. Like many bromeliads, the plant is wine red low down.
+// style.css has its own copy of the six heights' colors, so change the two together.
 const leaf_colors = [0x16302a, 0x7d2a5c, 0xb8395f, 0xe0705a, 0xe3b255, 0xa9c852, 0x58b368]
 
 // A leaf that's still growing has a color between those of two heights.

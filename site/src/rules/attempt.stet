@@ -60,15 +60,9 @@ pub fn Attempt.stacks(self, ring: Ring) -> List<Stack> {
   claim every stack in result { stack.left == @spare(ring, stack.height) }
   claim every at in 1..result.size { result[at - 1].height < result[at].height }
 
+  // A spare leaf is one that was given, so none that could be placed is kept from the player.
   claim every height: Height {
     (any stack in result { stack.height == height }) == (@puzzle.given(ring, height) > 0)
-  }
-
-  // No leaf that could be placed is kept from the player.
-  claim every height: Height {
-    if @spare(ring, height) > 0 {
-      any stack in result { stack.height == height }
-    }
   }
 
   supply = @puzzle.supply(ring)

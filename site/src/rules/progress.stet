@@ -21,7 +21,7 @@ pub data Progress { plants: Map<Text, SavedPlant> = Map() }
 pub Progress is Json
 
 pub fn Progress.keep(edit self, plant: Plant, attempt: Attempt) {
-  claim @holds(plant, attempt) and @holds_marks(plant, attempt)
+  claim @holds_leaves(plant, attempt) and @holds_marks(plant, attempt)
   claim @is_raised(plant) == old @is_raised(plant)
   claim agrees_elsewhere(self, old self, plant)
   claim @plants.keys().last() == plant.name()
@@ -68,7 +68,7 @@ pub fn Progress.unfinished(self) -> List<Unfinished> {
 
   claim every entry in result {
     every kept: Attempt {
-      if @holds(entry.plant, kept) { entry.bare_count == kept.bare_count() }
+      if @holds_leaves(entry.plant, kept) { entry.bare_count == kept.bare_count() }
     }
   }
 
@@ -82,7 +82,7 @@ pub fn Progress.unfinished(self) -> List<Unfinished> {
 
     invariant every entry in entries {
       every kept: Attempt {
-        if @holds(entry.plant, kept) { entry.bare_count == kept.bare_count() }
+        if @holds_leaves(entry.plant, kept) { entry.bare_count == kept.bare_count() }
       }
     }
 
@@ -124,7 +124,9 @@ pub fn Progress.resume(self, plant: Plant, take puzzle: Puzzle) -> Attempt {
   }
 
   claim every kept: Attempt {
-    if identical(kept.puzzle, old puzzle) and @holds(plant, kept) { result.leaves == kept.leaves }
+    if identical(kept.puzzle, old puzzle) and @holds_leaves(plant, kept) {
+      result.leaves == kept.leaves
+    }
   }
 
   saved = @plants.get(plant.name()) else return Attempt(puzzle)
@@ -133,7 +135,7 @@ pub fn Progress.resume(self, plant: Plant, take puzzle: Puzzle) -> Attempt {
   for cell in 0..attempt.puzzle.rosette.cell_count {
     invariant identical(attempt.puzzle, old puzzle) and attempt.marks == marked
     invariant every kept: Attempt {
-      if identical(kept.puzzle, old puzzle) and @holds(plant, kept) {
+      if identical(kept.puzzle, old puzzle) and @holds_leaves(plant, kept) {
         every other, leaf in attempt.leaves {
           leaf
             == if other < cell or kept.puzzle.is_rooted[other] { kept.leaves[other] } else { none }
@@ -143,7 +145,7 @@ pub fn Progress.resume(self, plant: Plant, take puzzle: Puzzle) -> Attempt {
 
     height = Height.of(saved.heights.get(cell) else 0) else continue
     prove every kept: Attempt {
-      if identical(kept.puzzle, old puzzle) and @holds(plant, kept) {
+      if identical(kept.puzzle, old puzzle) and @holds_leaves(plant, kept) {
         attempt.leaves[cell] == height
           or tally(attempt.leaves, ring_of(cell), height)
             < tally(all_grown(attempt.puzzle.answer), ring_of(cell), height)
@@ -206,7 +208,7 @@ spec fn have_same_marks(a: Attempt, b: Attempt) -> Bool {
   }
 }
 
-spec fn Progress.holds(self, plant: Plant, attempt: Attempt) -> Bool {
+spec fn Progress.holds_leaves(self, plant: Plant, attempt: Attempt) -> Bool {
   @plants.get(plant.name()) is some(saved)
     and saved.heights.size == attempt.leaves.size
     and every cell, leaf in attempt.leaves { saved.heights[cell] == (leaf else 0) }

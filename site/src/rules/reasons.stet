@@ -22,7 +22,7 @@ pub data Basin { cells: List<Cell>, walls: List<Cell>, level: Height }
 
 pub type Reason =
   // Water can't stand above the tallest leaf.
-  | too_deep
+  | above_tallest
   // Other bare cells of the ring need all that's left in these stacks.
   | spoken_for(stacks: List<Stack>, takers: List<Cell>)
   // The cell is part of the pool, or else is tall enough to hold it.
@@ -45,7 +45,7 @@ pub data Link { cell: Cell, reason: Reason }
 pub fn Reason.allows(self, height: Height, level: Int) -> Bool {
   is_dry = level <= height
   match self {
-    :too_deep => level <= tallest
+    :above_tallest => level <= tallest
     :spoken_for(stacks, _) => not stacks.any(stack => stack.height == height)
     :pool(inflow) => level >= inflow.lowest and (is_dry or inflow.levels.any(it => it == level))
     :drain(outflow) => is_dry or level <= outflow.ceiling
@@ -59,7 +59,7 @@ pub fn Reason.allows(self, height: Height, level: Int) -> Bool {
 // The other cells that the reason goes by.
 pub fn Reason.grounds(self) -> List<Cell> {
   match self {
-    :too_deep => []
+    :above_tallest => []
     :spoken_for(_, takers) => takers
     :pool(inflow) => inflow.route
     :drain(outflow) => outflow.route
@@ -87,7 +87,7 @@ fn holds(outlook: Outlook, options: [List<Option>], link: Link) -> Bool {
   cell = link.cell
   if cell >= options.size { return false }
   match link.reason {
-    :too_deep => true
+    :above_tallest => true
     :spoken_for(stacks, takers) => are_spoken_for(outlook, cell, stacks, takers)
     :pool(inflow) => flows_in(options, cell, inflow)
     :drain(outflow) => flows_out(options, cell, outflow)

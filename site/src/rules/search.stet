@@ -128,7 +128,7 @@ fn bounds_of(options: [List<Option>]) -> List<Bounds> {
 }
 
 fn water_reasons(outlook: Outlook, bounds: [Bounds], cell: Cell) -> List<Reason> {
-  var found: List<Reason> = [:too_deep]
+  var found: List<Reason> = [:above_tallest]
   found.append(flow_reasons(outlook, bounds, cell))
   for level in 1..tallest { found.append(basin_reasons(outlook, bounds, cell, level)) }
   for neighbor in outlook.neighbors[cell] {

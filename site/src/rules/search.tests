@@ -61,8 +61,8 @@ fn narrowing(attempt: Attempt, cell: Cell) -> Deduction? {
   if attempt.leaves[cell] is none { single_reason(Outlook(attempt), cell) } else { none }
 }
 
-// A slow model of the plainest reasons, from the ticket's words. It looks only at the cell's own
-// ring and at neighbors that have their leaves, and returns the most heights that one rules out.
+// A slow model of the plainest reasons. It looks only at the cell's own ring and at neighbors that
+// have their leaves, and returns the most heights that one rules out.
 fn most_by_plain_reasons(attempt: Attempt, cell: Cell) -> Int {
   (puzzle, ring) = (attempt.puzzle, ring_of(cell))
   depth = if puzzle.rosette.is_on_rim(cell) { some(0) } else { puzzle.clues[cell] }

@@ -9,7 +9,7 @@ import ./rosette { Cell }
 import ./routes { Height }
 import ./search { chains, single_reason }
 
-part progressing
+part step_proofs
 
 pub type Step =
   | wrong_leaf(Cell)
