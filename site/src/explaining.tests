@@ -1,11 +1,6 @@
 import ./rules/plants { Plant }
+import ./rules/samples { trail_plant }
 import ./rules/steps { next_step }
-
-fn trail_plant(number: Int, moves: [(Int, Int)] = []) -> Attempt {
-  var attempt = Attempt(Plant.on_trail(number).puzzle())
-  for (cell, height) in moves { attempt.place(cell, height) }
-  attempt
-}
 
 fn told(attempt: Attempt, selected: Cell?) -> Text {
   step = next_step(attempt, selected)

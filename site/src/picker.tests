@@ -3,8 +3,8 @@ import ./playing {
   answer, answer_to, cell, leaky, let_it_rain, open_calm, open_saved, set_leaf, set_leaves, supply,
 }
 import ./rules/attempt { Attempt }
-import ./rules/puzzle { from_picture }
 import ./rules/record
+import ./rules/samples { pictured }
 import ./wording
 
 with test_tabs
@@ -66,7 +66,7 @@ test "a wild plant is the same for anyone who has its address" {
 test "the page grows the plant that's on record for a link" {
   name = each("medium-7", "medium-4294967295", "large-0", "large-20270301")
   entry = record.entries().first_where(entry => entry.name == name) else panic("it's on record")
-  puzzle = from_picture(entry.picture) else panic("the picture is a plant")
+  puzzle = pictured(entry.picture)
   tab = open_calm("/?plant={name}")
   for number in puzzle.rosette.cells() {
     expect tab.name_of(cell(number)) == wording.describe_cell(Attempt(puzzle), number)

@@ -2,15 +2,13 @@
 // search goes by what the player sees, and shares nothing with the solver, its proof or water.stet.
 import ./attempt { Attempt }
 import ./nursery
-import ./puzzle { from_picture }
 import ./record
 import ./rosette { Cell, ring_of }
-import ./samples { count_answers }
+import ./samples { count_answers, pictured }
 
 test "a search finds just one answer to each plant on record, which includes the whole trail" {
   for entry in record.entries() {
-    puzzle = from_picture(entry.picture) else panic("the picture is a plant")
-    expect (entry.name, search_for_answers(puzzle)) == (entry.name, 1)
+    expect (entry.name, search_for_answers(pictured(entry.picture))) == (entry.name, 1)
   }
 }
 

@@ -1,7 +1,4 @@
-import ./puzzle { from_picture }
-import ./samples
-
-fn pictured(picture: Str) -> Puzzle { from_picture(picture) else panic("the picture is a plant") }
+import ./samples { pictured }
 
 test "the pond can be worked out" {
   pond = samples.pond()

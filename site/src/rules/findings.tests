@@ -1,11 +1,4 @@
-import ./puzzle { from_picture }
-import ./samples
-
-fn pond_with(moves: [(Cell, Height)]) -> Attempt {
-  var attempt = Attempt(samples.pond())
-  for (cell, height) in moves { attempt.place(cell, height) }
-  attempt
-}
+import ./samples { pictured, pond_with }
 
 fn outcomes(attempt: Attempt) -> List<Outcome?> {
   attempt.puzzle.clue_cells().map(cell => findings(attempt)[cell].map(found => found.outcome()))
@@ -35,7 +28,7 @@ test "a complete attempt that misses a clue isn't solved" {
 }
 
 test "an arrangement other than the answer wins if it meets the clues" {
-  var attempt = Attempt(from_picture("3 4 5! 1!? 5! 5! 5!") else panic("it's a plant"))
+  var attempt = Attempt(pictured("3 4 5! 1!? 5! 5! 5!"))
   attempt.place(6, 4)
   attempt.place(1, 3)
   expect is_solved(attempt)

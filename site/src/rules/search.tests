@@ -1,11 +1,6 @@
 import ./attempt { Attempt }
 import ./plants { Plant, StopNumber }
-
-fn trail_plant(number: Int, moves: [(Int, Int)] = []) -> Attempt {
-  var attempt = Attempt(Plant.on_trail(number).puzzle())
-  for (cell, height) in moves { attempt.place(cell, height) }
-  attempt
-}
+import ./samples { trail_plant }
 
 // What's ruled out, and the other cells that the reason goes by.
 fn summary(attempt: Attempt, cell: Cell) -> (List<Height>, List<Cell>) {

@@ -1,9 +1,10 @@
 import ./deduction { possible_heights }
 import ./findings { is_solved }
-import ./plants { Plant, from_name }
-import ./puzzle { Puzzle, from_picture }
+import ./plants { from_name }
+import ./puzzle { Puzzle }
 import ./record
 import ./rosette { Rosette }
+import ./samples { pictured, trail_plant }
 
 // Takes steps until it's time to rain, and returns how many of them mended a mistake.
 fn finish(edit attempt: Attempt, selected: Cell? = none) -> Int {
@@ -22,7 +23,7 @@ fn finish(edit attempt: Attempt, selected: Cell? = none) -> Int {
 test "steps finish each plant on record, which includes the whole trail, and make no mistake" {
   set_time_limit(120s)
   for entry in record.entries() {
-    var attempt = Attempt(from_picture(entry.picture) else panic("the picture is a plant"))
+    var attempt = Attempt(pictured(entry.picture))
     expect (entry.name, finish(edit attempt)) == (entry.name, 0)
   }
 }
@@ -45,7 +46,7 @@ test "steps finish a plant from any position, and mend only the player's mistake
   selected: Cell?,
 ) {
   set_time_limit(120s)
-  puzzle = from_picture(pictures[Int(which) % pictures.size]) else panic("the picture is a plant")
+  puzzle = pictured(pictures[Int(which) % pictures.size])
   var attempt = Attempt(puzzle)
   count = puzzle.rosette.cell_count
   for move in moves {
@@ -89,7 +90,7 @@ test "on any plant at all, steps cross out all that the solver does, and never t
 }
 
 test "a wrong leaf comes before wrong marks, and marks under a right leaf are no mistake" {
-  var attempt = Attempt(Plant.on_trail(4).puzzle())
+  var attempt = trail_plant(4)
   attempt.set_marks(1, [3, 5])
   attempt.place(8, 2)
   expect next_step(attempt, 1) == :wrong_leaf(8)
@@ -100,7 +101,7 @@ test "a wrong leaf comes before wrong marks, and marks under a right leaf are no
 }
 
 test "the selected cell comes first, and otherwise a step that places a leaf" {
-  var attempt = Attempt(Plant.on_trail(4).puzzle())
+  var attempt = trail_plant(4)
   expect next_step(attempt, 4).cell() == 4 and next_step(attempt, 4).leaf() is none
   expect next_step(attempt, each(none, 0, 14)).leaf() is not none
   attempt.set_marks(6, [5])
