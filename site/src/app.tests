@@ -1,6 +1,6 @@
 import test_tabs { BrowserTab, TestColor, css, open_blank_tab, open_tab, wait }
 import ./playing {
-  answer_to, cell, color_in, let_it_rain, notice, open_calm, open_saved, stack, wait_for_paint,
+  answer_to, cell, cell_numbers, color_in, let_it_rain, notice, open_calm, open_saved, stack, wait_for_paint,
   window_sizes,
 }
 import ./rules/plants { whole_trail }
@@ -63,7 +63,7 @@ test "the canvas marks the same tadpoles, dry cells and rooted leaves as the but
   tab = open_calm("/?plant=4")
   tab.drag(stack("Rim", 4), cell(7))
   wait_for_paint()
-  numbers = List.filled_by(19, number => number)
+  numbers = cell_numbers(tab)
   tags = numbers.map(number => color_in(tab, number, 0.0, -0.285))
   expect numbers.filter(number => tags[number] == TestColor { r: 201, g: 243, b: 255, a: 255 })
     == [0, 1]

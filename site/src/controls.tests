@@ -1,22 +1,15 @@
 import test_tabs { BrowserTab, css, wait }
 import ./playing {
-  answer_to, cell, let_it_rain, notice, open_calm, open_saved, slide, stack, touch,
+  answer_to, cell, let_it_rain, marks_on, notice, open_calm, open_saved, slide, stack, stack_for, touch,
 }
 import ./rules/plants { Plant, whole_trail }
-import ./rules/rosette { ring_of }
 import ./screens { Screen, is_within }
-import ./wording { ring_name }
 
 with test_tabs
 
 fn Screen.expect_rain_with_whole_plant(self) {
   expect @shows_in_panel(@tab.bounding_box("Let it rain"))
   expect @cell_count() == @tab.count(css("#board button"))
-}
-
-fn stack_for(plant: Plant, number: Int) -> Text {
-  rosette = plant.puzzle().rosette
-  stack(ring_name(rosette, ring_of(rosette.cells()[number])), answer_to(plant)[number])
 }
 
 test "on a phone, the last leaf brings Let it rain into view, and a swipe that takes it back says so" {
@@ -26,7 +19,7 @@ test "on a phone, the last leaf brings Let it rain into view, and a swipe that t
   others = puzzle.rosette.cells().filter(number => not puzzle.is_rooted[number] and number != 9)
   for number in others + [9] {
     tab.tap(cell(number))
-    tab.tap(stack_for(:on_trail(15), number))
+    tab.tap(stack_for(tab, number, puzzle.answer[number]))
   }
 
   screen.expect_rain_with_whole_plant()
@@ -92,8 +85,8 @@ fn complete(screen: Screen, plant: Plant, number: Int, move: LastMove, prepare: 
 
   prepare()
   match move {
-    :tap => tab.tap(stack_for(plant, number))
-    :drag => tab.drag(stack_for(plant, number), cell(number))
+    :tap => tab.tap(stack_for(tab, number, height))
+    :drag => tab.drag(stack_for(tab, number, height), cell(number))
     :key => tab.press("{height}")
     :place_marks => tab.tap("Place marks")
     :frog => tab.tap("Ask the frog")
@@ -118,8 +111,8 @@ test "on a phone, any move that completes a plant leaves Let it rain in view, an
   puzzle = plant.puzzle()
   last = puzzle.rosette.cells().last_where(number => not puzzle.is_rooted[number])
     else panic("it has a leaf to place")
-  var heights = answer_to(plant), marks = List.filled(heights.size, List<Int>())
-  marks[last].push(heights[last])
+  var heights = answer_to(plant)
+  marks = marks_on([last], [heights[last]])
   heights[last] = 0
   for (has_hint, is_scrolled) in [(true, false), (false, true), (true, true)] {
     screen = Screen(open_saved(plant, heights, marks: marks, on_phone: true), (375, 667))

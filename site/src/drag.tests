@@ -1,6 +1,8 @@
 import json
 import test_tabs { BrowserTab, css, wait }
-import ./playing { cell, notice, open_calm, open_saved, set_leaves, set_marks, stack, supply }
+import ./playing {
+  cell, marks_on, notice, open_calm, open_saved, set_leaves, set_marks, stack, supply,
+}
 import ./rules/attempt { Attempt }
 import ./rules/plants { Plant }
 import ./rules/progress { Progress }
@@ -83,8 +85,7 @@ fn saved_attempt(tab: BrowserTab) -> Attempt {
 
 // Rim 1 is bare and Rim 2 has the rim's only 2. Both are marked.
 fn open_with_marks() -> BrowserTab {
-  marks = List.filled_by(19, number => if number is 7 | 8 { [2, 4] } else { List<Int>() })
-  open_saved(:on_trail(4), [0, 0, 0, 0, 0, 0, 0, 0, 2], marks: marks)
+  open_saved(:on_trail(4), [0, 0, 0, 0, 0, 0, 0, 0, 2], marks: marks_on([7, 8], [2, 4]))
 }
 
 // Two bare cells, a leaf, a rooted leaf, a stack and an empty stack.

@@ -1,6 +1,6 @@
 // Two fingers on a phone.
 import test_tabs { BrowserTab, css }
-import ./playing { cell, notice, open_calm, open_saved, slide, stack, touch }
+import ./playing { cell, marks_on, notice, open_calm, open_saved, slide, stack, touch }
 
 with test_tabs
 
@@ -52,7 +52,7 @@ fn places() -> List<Text> {
 // Rim 1 has the rim's only 2, and Rim 2 a 4. Rim 8 is marked and chosen, with Pencil on, so even a
 // tap on a stack would be a move.
 fn open_midway() -> BrowserTab {
-  marks = List.filled_by(19, number => if number == 14 { [2, 4] } else { List<Int>() })
+  marks = marks_on([14], [2, 4])
   tab = open_saved(:on_trail(4), [0, 0, 0, 0, 0, 0, 0, 2, 4], marks: marks, on_phone: true)
   tab.press("p")
   tab

@@ -1,6 +1,7 @@
 import test_tabs { BrowserTab, css, wait }
 import ./playing {
-  answer_to, cell, notice, open_calm, open_saved, set_leaf, set_leaves, set_marks, stack, supply,
+  answer_to, cell, cell_names, cell_numbers, notice, open_calm, open_saved, set_leaf, set_leaves,
+  set_marks, stack, supply,
 }
 
 with test_tabs
@@ -164,7 +165,7 @@ test "whichever cell is selected, doing as the prompt says places a leaf and cha
   tab = open_saved(:on_trail(4), [0, 0, 0, 0, 0, 0, 5, 4])
   first: Int? = each(none, 0, 1, 6, 7, 8, 9)
   if first is some(number) { tab.click(cell(number)) }
-  before = List.filled_by(19, number => tab.name_of(cell(number)))
+  before = cell_names(tab)
   prompt = tab.texts(css(".prompt")).join("")
   var target = 14
   if prompt == "Now choose a leaf from its ring." {
@@ -178,8 +179,8 @@ test "whichever cell is selected, doing as the prompt says places a leaf and cha
     set_leaf(tab, target, 2)
   }
 
-  cells = List.filled_by(19, number => number)
-  expect cells.filter(number => tab.name_of(cell(number)) != before[number]) == [target]
+  after = cell_names(tab)
+  expect cell_numbers(tab).filter(number => after[number] != before[number]) == [target]
   expect before[target].contains("bare")
 }
 

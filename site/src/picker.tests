@@ -1,6 +1,7 @@
 import test_tabs { BrowserTab, css }
 import ./playing {
-  answer, answer_to, cell, leaky, let_it_rain, open_calm, open_saved, set_leaf, set_leaves, supply,
+  answer, answer_to, cell, cell_names, leaky, let_it_rain, open_calm, open_saved, set_leaf,
+  set_leaves, supply,
 }
 import ./rules/attempt { Attempt }
 import ./rules/record
@@ -57,9 +58,9 @@ test "a wild plant is the same for anyone who has its address" {
   expect tab.address() == "/?plant=large-20270301" and tab.count(css("#board button")) == 37
   tab.click("Plants")
   tab.click("Grow a medium one")
-  cells = List.filled_by(19, number => tab.name_of(cell(number)))
+  cells = cell_names(tab)
   tab.reload()
-  expect List.filled_by(19, number => tab.name_of(cell(number))) == cells
+  expect cell_names(tab) == cells
 }
 
 // The other tests of the record run as native code, and the page runs as JavaScript.

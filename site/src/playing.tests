@@ -10,7 +10,9 @@ import test_tabs { BrowserTab, TestColor, css, open_blank_tab, wait }
 import ./rules/attempt { Attempt }
 import ./rules/plants { Plant }
 import ./rules/progress { Progress, SavedPlant }
+import ./rules/rosette { Rosette, ring_of }
 import ./rules/steps { next_step }
+import ./wording { ring_name }
 
 // With motion reduced, the canvas is painted only when it changes, which keeps a test quick.
 pub fn open_calm(address: Str, on_phone: Bool = false) -> BrowserTab {
@@ -48,13 +50,40 @@ pub fn open_saved(
   tab
 }
 
+// The marks for `open_saved`, where these cells have these heights and the rest have none.
+pub fn marks_on(numbers: [Int], heights: List<Int>) -> List<List<Int>> {
+  count = (numbers.max() else 0) + 1
+  List.filled_by(count, number => if numbers.has(number) { heights } else { [] })
+}
+
+// This goes by the address, so it doesn't depend on what the page has drawn.
+pub fn rosette_of(tab: BrowserTab) -> Rosette {
+  name = tab.address().cut('=').1 else ""
+  plant = plants.from_name(name) else panic("the address names a plant")
+  if plant is :wild(size, _) { size } else { plant.puzzle().rosette }
+}
+
+pub fn cell_numbers(tab: BrowserTab) -> List<Int> {
+  List.filled_by(rosette_of(tab).cell_count, number => number)
+}
+
 pub fn cell(number: Int) -> Text { css("#cell-{number}") }
+
+// Every cell as a screen reader has it, in the order of their numbers.
+pub fn cell_names(tab: BrowserTab) -> List<Text> {
+  cell_numbers(tab).map(number => tab.name_of(cell(number)))
+}
 
 pub fn stack(ring: Str, height: Int) -> Text { css("[aria-label^='{ring}, height {height}:']") }
 
+// The stack of this height in the cell's own ring.
+pub fn stack_for(tab: BrowserTab, number: Int, height: Int) -> Text {
+  stack(ring_name(rosette_of(tab), ring_of(number)), height)
+}
+
 pub fn set_leaf(tab: BrowserTab, number: Int, height: Int) {
   tab.click(cell(number))
-  tab.click(stack(if number < 7 { "Inner ring" } else { "Rim" }, height))
+  tab.click(stack_for(tab, number, height))
 }
 
 // This turns Pencil on, and then off again.
@@ -110,7 +139,7 @@ pub fn color_in(tab: BrowserTab, number: Int, across: F64, down: F64) -> TestCol
 
 pub fn cells_painted_wet(tab: BrowserTab) -> List<Int> {
   wait_for_paint()
-  List.filled_by(19, number => number).filter(number => {
+  cell_numbers(tab).filter(number => {
     color = color_in(tab, number, -0.3, 0.05)
     color.b > 150 and color.b > color.r + 80
   })

@@ -1,7 +1,7 @@
 import test_tabs { BrowserTab, TestColor, css, wait }
 import ./playing {
-  answer_to, cell, color_in, leaky, let_it_rain, open_calm, open_saved, set_leaf, set_leaves,
-  set_marks, wait_for_paint,
+  answer_to, cell, cell_names, cell_numbers, color_in, leaky, let_it_rain, open_calm, open_saved,
+  set_leaf, set_leaves, set_marks, wait_for_paint,
 }
 
 with test_tabs
@@ -15,12 +15,10 @@ fn step_at(tab: BrowserTab, number: Int) -> List<Text> {
   words(tab)
 }
 
-fn cells(tab: BrowserTab) -> List<Text> { List.filled_by(19, number => tab.name_of(cell(number))) }
-
 // The cells that are outlined in pink, and those in white.
 fn outlined(tab: BrowserTab) -> (List<Int>, List<Int>) {
   wait_for_paint()
-  numbers = List.filled_by(19, number => number)
+  numbers = cell_numbers(tab)
   edges = numbers.map(number => color_in(tab, number, -0.45, -0.05))
   (
     numbers.filter(number => edges[number] == TestColor { r: 255, g: 157, b: 226, a: 255 }),
@@ -30,12 +28,14 @@ fn outlined(tab: BrowserTab) -> (List<Int>, List<Int>) {
 
 test "a step explains the chosen cell and moves nothing, and steps lead on to the rain" {
   tab = open_calm("/?plant=2")
-  before = cells(tab)
+  before = cell_names(tab)
   leak = "The pool at Inner ring 1 has to stand at 3. It would leak here over any leaf lower than 3. That leaves 3."
   expect step_at(tab, 7) == ["Not 1", "Rim 1", leak]
   expect outlined(tab) == ([7], [1])
     and tab.texts(css(".step .sr-only")) == ["This rests on Inner ring 1."]
-  expect cells(tab) == before and tab.is_disabled("Undo") and tab.stored(:local, "progress") is none
+  expect cell_names(tab) == before
+    and tab.is_disabled("Undo")
+    and tab.stored(:local, "progress") is none
   tab.click("Do it")
   expect tab.name_of(cell(7)) == "Rim 1: height 3"
     and words(tab).is_empty()
