@@ -1,9 +1,10 @@
 import test_tabs { BrowserTab, TestColor, css, open_blank_tab, open_tab, wait }
 import ./playing {
-  answer_to, cell, cell_numbers, color_in, let_it_rain, notice, open_calm, open_saved, stack, wait_for_paint,
-  window_sizes,
+  answer_to, cell, cell_numbers, color_in, let_it_rain, notice, open_calm, open_saved, stack,
+  wait_for_paint, window_sizes,
 }
 import ./rules/plants { whole_trail }
+import ./screens { Screen }
 
 with test_tabs
 
@@ -94,56 +95,45 @@ test "in any window from 320 by 240 up, the cells are large enough to press and 
   }
 }
 
-fn is_in_window(tab: BrowserTab, target: Str, height: Int) -> Bool {
-  box = tab.bounding_box(target)
-  box.y >= 0.0 and box.y + box.height <= F64(height)
-}
-
 test "a refusal can be seen on a phone, without scrolling" {
   tab = open_calm("/?plant=14")
-  tab.resize(375, 667)
+  screen = Screen(tab, (375, 667))
   tab.click(stack("Rim", 4))
   tab.click(cell(1))
   expect notice(tab) == "A leaf can only go in its own ring."
-  expect is_in_window(tab, css(".notice"), 667)
+  screen.expect_readable_notice()
 }
 
-// This plant has three rings of supply and a long lesson, and the frog's remark is the longest.
+// This plant has three rings of supply and a long lesson, and the frog's notice is the longest.
 test "in any window, a notice can be seen with the plant, and covers no cell or control" {
   set_time_limit(120s)
-  (width, height) = each(window_sizes)
   tab = open_calm("/?plant=large-1")
   tab.click(cell(12))
   tab.press("1")
   tab.click("Ask the frog")
-  tab.resize(width, height)
+  screen = Screen(tab, each(window_sizes))
   tab.focus("Plants")  // This scrolls back to the top.
   expect notice(tab).starts_with("The frog takes back the leaf at Middle ring")
-  expect is_in_window(tab, css(".notice"), height)
-  shown = tab.bounding_box(css(".notice"))
-  for box in tab.bounding_boxes(css("button")) {
-    is_beside = box.x + box.width <= shown.x or shown.x + shown.width <= box.x
-    expect is_beside or box.y + box.height <= shown.y or shown.y + shown.height <= box.y
-  }
+  screen.expect_readable_notice()
 }
 
 test "on a phone, each trail plant opens with its lesson and every cell in view" {
   set_time_limit(120s)
   tab = open_calm("/")
-  tab.resize(375, 667)
+  screen = Screen(tab, (375, 667))
   for plant in whole_trail() {
     tab.visit("/?plant={plant.name()}")
     expect tab.texts(css(".lesson")) == [plant.lesson()]
-    expect is_in_window(tab, css(".intro"), 667) and is_in_window(tab, css("#board"), 667)
+    expect screen.shows(css(".intro")) and screen.shows(css("#board"))
   }
 }
 
 test "on a phone, the next plant's lesson is in view however far the page was scrolled" {
   tab = open_saved(:on_trail(4), answer_to(:on_trail(4)))
-  tab.resize(375, 667)
+  screen = Screen(tab, (375, 667))
   let_it_rain(tab)
-  tab.scroll_by(css(".legend"), 0.0, 2000.0)
-  expect not is_in_window(tab, css(".intro"), 667)
+  screen.scroll_to_the_end()
+  expect not screen.shows(css(".intro"))
   tab.click("Next plant")
-  expect tab.texts(css("h2")) == ["Two terraces"] and is_in_window(tab, css(".intro"), 667)
+  expect tab.texts(css("h2")) == ["Two terraces"] and screen.shows(css(".intro"))
 }

@@ -1,16 +1,12 @@
 import test_tabs { BrowserTab, css, wait }
 import ./playing {
-  answer_to, cell, let_it_rain, marks_on, notice, open_calm, open_saved, slide, stack, stack_for, touch,
+  answer_to, cell, let_it_rain, marks_on, notice, open_calm, open_saved, slide, stack, stack_for,
+  touch,
 }
 import ./rules/plants { Plant, whole_trail }
-import ./screens { Screen, is_within }
+import ./screens { Screen }
 
 with test_tabs
-
-fn Screen.expect_rain_with_whole_plant(self) {
-  expect @shows_in_panel(@tab.bounding_box("Let it rain"))
-  expect @cell_count() == @tab.count(css("#board button"))
-}
 
 test "on a phone, the last leaf brings Let it rain into view, and a swipe that takes it back says so" {
   set_time_limit(120s)
@@ -22,10 +18,9 @@ test "on a phone, the last leaf brings Let it rain into view, and a swipe that t
     tab.tap(stack_for(tab, number, puzzle.answer[number]))
   }
 
-  screen.expect_rain_with_whole_plant()
+  screen.expect_with_every_cell("Let it rain")
   tab.reload()
-  screen.expect_rain_with_whole_plant()
-  expect screen.cell_count() == 37
+  screen.expect_with_every_cell("Let it rain")
 
   touch(tab, cell(9))
   slide(tab, cell(9), 0.0, -150.0)
@@ -33,7 +28,7 @@ test "on a phone, the last leaf brings Let it rain into view, and a swipe that t
   expect tab.name_of(cell(9)).starts_with("Middle ring 3: bare")
   expect tab.name_of(stack("Middle ring", 1)) == "Middle ring, height 1: 1 left"
   expect notice(tab) == "Took back the 1 from Middle ring 3."
-  expect is_within(tab.bounding_box(css(".notice")), screen.window)
+  screen.expect_readable_notice()
   tab.tap("Undo")
   expect tab.name_of(cell(9)).starts_with("Middle ring 3: height 1") and notice(tab) == ""
 }
@@ -43,8 +38,8 @@ test "on a phone, a complete plant opens with Let it rain in view, however it wa
   plant = each(whole_trail() + [:wild(:medium, 1), :wild(:large, 1)])
   tab = open_saved(plant, answer_to(plant), on_phone: true)
   screen = Screen(tab, (375, 667))
-  screen.expect_rain_with_whole_plant()
-  expect plant is :wild(_, _) or is_within(tab.bounding_box(css(".intro")), screen.window)
+  screen.expect_with_every_cell("Let it rain")
+  expect plant is :wild(_, _) or screen.shows(css(".intro"))
 
   // With a hint, the page is left further down than it can go when it comes back.
   for key in ["escape", "h"] {
@@ -52,21 +47,21 @@ test "on a phone, a complete plant opens with Let it rain in view, however it wa
     screen.scroll_to_the_end()
     tab.reload()
     wait(1s)
-    screen.expect_rain_with_whole_plant()
+    screen.expect_with_every_cell("Let it rain")
   }
 
   tab.click("Plants")
   tab.click("Today's plant")
   screen.scroll_to_the_end()
   tab.back()
-  screen.expect_rain_with_whole_plant()
+  screen.expect_with_every_cell("Let it rain")
 
   tab.press("h")
   screen.scroll_to_the_end()
   tab.forward()
   tab.back()
   wait(1s)
-  screen.expect_rain_with_whole_plant()
+  screen.expect_with_every_cell("Let it rain")
 }
 
 type LastMove = tap | drag | key | place_marks | frog | do_it | undo | redo | swap_after_rain
@@ -121,10 +116,8 @@ test "on a phone, any move that completes a plant leaves Let it rain in view, an
       if is_scrolled { screen.scroll_to_the_end() }
     })
 
-    screen.expect_rain_with_whole_plant()
-    if has_hint and move != :do_it {
-      expect screen.shows_in_panel(screen.tab.bounding_box(css("#hint-words")))
-    }
+    screen.expect_with_every_cell("Let it rain")
+    if has_hint and move != :do_it { expect screen.shows_in_panel(css("#hint-words")) }
 
     screen.tab.close()
   }

@@ -3,38 +3,40 @@ import ./playing {
   answer_to, cell, leaky, let_it_rain, notice, open_calm, open_saved, set_leaves, window_sizes,
 }
 import ./rules/plants { Plant }
-import ./screens { Screen, is_within }
+import ./screens { Screen }
 
 with test_tabs
 
-// The hint's title and its sentence, leaving out either unless it's wholly in view.
-fn Screen.words(self) -> List<Text> {
-  [css(".hint h3"), css(".hint p")]
-    .filter(part => @shows_in_panel(@tab.bounding_box(part)))
-    .flat_map(part => @tab.texts(part))
+// The hint's title and its sentence, which have to be readable.
+fn Screen.readable_hint(self) -> List<Text> {
+  @expect_readable(css(".hint h3, .hint small, .hint p"))
+  expect @way_to_next_hint() is not none
+  words = @tab.texts(css(".hint h3, .hint p"))
+  expect words.size == 2
+  words
 }
+
+fn Screen.expect_readable_hint(self) { _ = @readable_hint() }
 
 fn Screen.way_to_next_hint(self) -> Text? {
   ways = [css("button", text: "Next hint"), css("button[aria-label$='next hint']")]
-  ways.first_where(way => @tab.is_visible(way) and @shows_in_panel(@tab.bounding_box(way)))
+  ways.first_where(way => @tab.is_visible(way) and @shows_in_panel(way))
 }
 
 test "a hint that has nothing to trace can be read on a phone" {
   screen = Screen(open_calm("/?plant=9"), (375, 667))
   screen.tab.click("Hint")
-  expect screen.words()
+  expect screen.readable_hint()
     == ["Nothing to trace yet", "Give this cell a leaf, and a hint can follow its water out."]
-  expect screen.cell_count() == 19
 }
 
 test "a large plant's hint can be read on a phone, whichever way up it's held" {
   screen = Screen(open_calm("/?plant=15"), each((667, 375), (390, 750), (320, 480)))
   screen.tab.click("Hint")
-  expect screen.words() == [
+  expect screen.readable_hint() == [
     "Under water so far",
     "To stay dry, this leaf needs a way out at 4, but its lowest escape so far is at 6.",
   ]
-  expect screen.cell_count() == 37 and screen.way_to_next_hint() is not none
 }
 
 test "after a wrong rain on a phone, each leak's hint can be read" {
@@ -42,10 +44,10 @@ test "after a wrong rain on a phone, each leak's hint can be read" {
   leak: List<Text> = ["A leak", "This tadpole needs the water to stand at 3, but it escapes at 2."]
   set_leaves(screen.tab, leaky)
   let_it_rain(screen.tab)
-  expect screen.words() == leak and screen.cell_count() == 19
+  expect screen.readable_hint() == leak
   screen.tab.click(screen.way_to_next_hint() else panic("no way to the next hint is in view"))
   expect screen.tab.texts(css(".hint small")) == ["Heart"]
-  expect screen.words() == leak and screen.cell_count() == 19
+  expect screen.readable_hint() == leak
 }
 
 // Each ring's loose leaves go round it from the lowest, which is complete but wrong.
@@ -60,17 +62,7 @@ fn open_in_rising_order(plant: Plant) -> BrowserTab {
   open_saved(plant, heights)
 }
 
-fn Screen.expect_readable_hint(self) {
-  expect @words().size == 2
-  expect @cell_count() == @tab.count(css("#board button"))
-  expect @way_to_next_hint() is not none
-  others = @tab.bounding_boxes(css("button, .notice:not(:empty)"))
-  for box in @tab.bounding_boxes(css(".hint h3, .hint small, .hint p")) {
-    expect not others.any(other => other.overlaps(box))
-  }
-}
-
-// This plant has three rings of supply and a long lesson, and the frog's remark is the longest.
+// This plant has three rings of supply and a long lesson, and the frog's notice is the longest.
 test "in any window, however a hint opens or moves, it can be read with the whole plant" {
   set_time_limit(120s)
   tab = open_in_rising_order(:wild(:large, 1))
@@ -101,7 +93,7 @@ test "in any window, however a hint opens or moves, it can be read with the whol
   tab.press("h")
   screen.expect_readable_hint()
   expect notice(tab).starts_with("The frog takes back the leaf at")
-  expect is_within(tab.bounding_box(css(".notice")), screen.window)
+  screen.expect_readable_notice()
 }
 
 // This is the longest of a hint's sentences.
@@ -111,8 +103,7 @@ test "in any window, the hint for too tall a leaf can be read with the whole pla
   screen = Screen(tab, each(window_sizes))
   tab.click(cell(5))
   tab.press("h")
-  screen.expect_readable_hint()
-  expect screen.words()[0] == "Too tall a leaf"
+  expect screen.readable_hint()[0] == "Too tall a leaf"
 }
 
 test "a raised plant's verdict doesn't push the way to the next hint out of view" {

@@ -5,7 +5,7 @@ import ./playing {
 }
 import ./reading { labels }
 import ./rules/plants { Plant, whole_trail }
-import ./screens { Screen, is_within }
+import ./screens { Screen }
 
 with test_tabs
 
@@ -174,10 +174,8 @@ test "one tab places the marks of both, and the other sees the leaves" {
 
 // On a phone, the plant is as wide as the window.
 fn expect_button_with_whole_plant(screen: Screen) {
-  tab = screen.tab
-  expect screen.shows_in_panel(tab.bounding_box("Place marks"))
-  expect screen.cell_count() == tab.count(css("#board button"))
-  expect tab.bounding_box(css("#board")).width == 375.0
+  screen.expect_with_every_cell("Place marks")
+  expect screen.tab.bounding_box(css("#board")).width == 375.0
 }
 
 fn unfinished(tab: BrowserTab) -> List<Text> {
@@ -244,7 +242,5 @@ test "in any window, the notice of a short supply is in view and covers no cell 
   )
   screen.tab.click("Place marks")
   expect notice(screen.tab) == "Placed 7 leaves. The supply had none left for 15 marked cells."
-  shown = screen.tab.bounding_box(css(".notice"))
-  expect is_within(shown, screen.window)
-  expect not screen.tab.bounding_boxes(css("button")).any(box => box.overlaps(shown))
+  screen.expect_readable_notice()
 }

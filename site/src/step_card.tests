@@ -1,16 +1,13 @@
 import test_tabs { css }
 import ./playing { cell, notice, open_before_chain, open_calm, set_marks, window_sizes }
-import ./screens { Screen, is_within }
+import ./screens { Screen }
 
 with test_tabs
 
 fn expect_readable_step(screen: Screen) {
   tab = screen.tab
-  expect screen.cell_count() == 37 and screen.shows_in_panel(tab.bounding_box("Do it"))
-  others = tab.bounding_boxes(css("button, .notice:not(:empty)"))
-  for box in tab.bounding_boxes(css(".step h3, .step small, .step p")) {
-    expect screen.shows_in_panel(box) and not others.any(other => other.overlaps(box))
-  }
+  screen.expect_readable(css(".step h3, .step small, .step p"))
+  expect screen.shows_in_panel("Do it")
 
   // None of the words are scrolled out of their own box.
   (links, last) = (tab.bounding_box(css(".links")), tab.bounding_box(css(".links p:last-child")))
