@@ -4,6 +4,7 @@ import browser
 import page
 import ./game
 import ./hand { Leaf }
+import ./notice
 import ./rules/rosette { Cell, ring_of }
 
 // A press that strays less than this many pixels is still a click.
@@ -61,7 +62,7 @@ pub fn finish(event: PointerEvent) {
   match (held.leaf, held.from) {
     (some(leaf), some(from)) => hand.move_leaf(leaf, from, target)
     (some(leaf), none) => if target is some(cell) { hand.put(leaf, cell) }
-    (none, none) => hand.refuse_empty_stack()
+    (none, none) => notice.show_refusal(:none_left)
 
     // A click that slips on a bare or rooted cell still counts, but a drag never changes a mark.
     (none, some(_)) => @is_spoiled = hand.is_pencil_on and hand.held is not none

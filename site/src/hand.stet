@@ -1,6 +1,7 @@
 // What the player has chosen so far. A move takes a cell and a leaf from the supply, in either
 // order. With the pencil on, the leaf's height is only marked there.
 import ./game
+import ./notice
 import ./rules/advice
 import ./rules/rosette { Cell, Ring, ring_of }
 import ./rules/routes { Height }
@@ -14,20 +15,13 @@ var choice = Choice.nothing
 
 pub var is_pencil_on = false
 
+// What giving a height to a cell does.
+type Giving = placing | marking
+
+live giving: Giving = if @is_pencil_on { :marking } else { :placing }
+
 // Where the keyboard goes back to. Every rosette has a heart, so it starts there.
 pub var last_cell: Cell = 0
-
-// A remark lasts until the leaves or marks next change, as Undo or another tab can make them.
-data Remark { text: Text, revision: Int }
-
-var remark: Remark? = none
-
-// Why the last move couldn't be made, or what it did. It's usually empty.
-pub live notice: Text = if @remark is some(remark) and remark.revision == game.revision {
-  remark.text
-} else {
-  ""
-}
 
 pub live selected: Cell? = if @choice is :cell(cell) { cell } else { none }
 pub live held: Leaf? = if @choice is :leaf(leaf) and can_hold(leaf) { leaf } else { none }
@@ -47,11 +41,9 @@ pub fn toggle_pencil() {
   if @choice is :leaf(_) and @held is none { let_go() }
 }
 
-fn say(text: Str) { @remark = Remark { text, revision: game.revision } }
-
 pub fn let_go() {
   @choice = :nothing
-  @remark = none
+  notice.clear()
 }
 
 pub fn reset() {
@@ -62,101 +54,80 @@ pub fn reset() {
 pub fn select(cell: Cell) {
   @last_cell = cell
   @choice = :cell(cell)
-  @remark = none
+  notice.clear()
 }
 
 pub fn choose_cell(cell: Cell) {
-  if @held is some(leaf) { give(leaf, cell) } else { select(cell) }
+  if @held is some(leaf) { give(leaf, cell, @giving) } else { select(cell) }
 }
 
 pub fn choose_leaf(leaf: Leaf) {
-  if @selected is some(cell) and ring_of(cell) == leaf.ring { return give(leaf, cell) }
+  if @selected is some(cell) and ring_of(cell) == leaf.ring { return give(leaf, cell, @giving) }
   if @held == leaf { return let_go() }
-  if not can_hold(leaf) { return refuse_empty_stack() }
+  if not can_hold(leaf) { return notice.show_refusal(:none_left) }
   @choice = :leaf(leaf)
-  @remark = none
+  notice.clear()
 }
 
-pub fn refuse_empty_stack() { say(wording.refusal(:none_left)) }
-
-fn give(leaf: Leaf, cell: Cell) {
-  if @is_pencil_on { mark(leaf, cell) } else { put(leaf, cell) }
-}
-
-// A cell that was chosen first stays chosen, since it's likely to get more marks.
-fn mark(leaf: Leaf, cell: Cell) {
-  if leaf.ring != ring_of(cell) {
-    say("Mark a cell from its own ring's stacks.")
-    return
-  }
-
-  game.toggle_mark(cell, leaf.height) catch reason {
-    say(wording.refusal(reason))
-    return
-  }
-
-  if @selected == cell { select(cell) } else { let_go() }
-  @last_cell = cell
-}
+// This places the leaf even with the pencil on.
+pub fn put(leaf: Leaf, cell: Cell) { give(leaf, cell, :placing) }
 
 // A move that's refused leaves the choice as it was, so that the player can try again.
-pub fn put(leaf: Leaf, cell: Cell) {
+fn give(leaf: Leaf, cell: Cell, how: Giving) {
   if leaf.ring != ring_of(cell) {
-    say(wording.refusal(:different_rings))
-    return
+    return match how {
+      :placing => notice.show_refusal(:different_rings)
+      :marking => notice.show(wording.mark_from_another_ring)
+    }
   }
 
-  game.place(cell, leaf.height) catch reason {
-    say(wording.refusal(reason))
-    return
+  match how {
+    :placing => game.place(cell, leaf.height)
+    :marking => game.toggle_mark(cell, leaf.height)
+  } catch reason {
+    return notice.show_refusal(reason)
   }
 
-  let_go()
+  // A cell that was chosen first stays chosen, since it's likely to get more marks.
+  if how == :marking and @selected == cell { select(cell) } else { let_go() }
   @last_cell = cell
 }
 
 // The cell stays selected, so that the arrow keys go on from there.
 pub fn type_height(height: Height) {
   cell = @selected else return
-  give(Leaf { ring: ring_of(cell), height }, cell)
+  give(Leaf { ring: ring_of(cell), height }, cell, @giving)
   @choice = :cell(cell)
 }
 
 pub fn place_marks() {
-  if not @can_place_marks {
-    say("No bare cell has just one mark.")
-    return
-  }
-
+  if not @can_place_marks { return notice.show(wording.no_single_mark) }
   placed = game.place_marks()
-  say(wording.placed_marks(placed, game.attempt.single_mark_count()))
+  notice.show(wording.placed_marks(placed, game.attempt.single_mark_count()))
 }
 
 pub fn ask_for_rain() {
-  if not game.attempt.is_complete() {
-    say("It can only rain once every cell has a leaf.")
-    return
-  }
-
+  if not game.attempt.is_complete() { return notice.show(wording.too_early_for_rain) }
   let_go()
   game.rain()
 }
 
 pub fn take_back() {
   cell = @selected else return
-  @remark = none
-  game.take_back(cell) catch reason { say(wording.refusal(reason)) }
+  notice.clear()
+  game.take_back(cell) catch reason { notice.show_refusal(reason) }
 }
 
 // With nowhere to go, the leaf goes back to the supply. That may have been a swipe to scroll, so
 // the player is told.
 pub fn move_leaf(leaf: Leaf, from: Cell, to: Cell?) {
   (if to is some(cell) { game.swap(from, cell) } else { game.lift(from) }) catch reason {
-    say(wording.refusal(reason))
-    return
+    return notice.show_refusal(reason)
   }
 
-  if to is none { say(wording.took_back(game.rosette, from, leaf.height)) }
+  if to is none {
+    notice.show(wording.took_back(game.rosette, from, leaf.height))
+  }
 }
 
 // The frog makes one move, and the cell is selected to show where.
@@ -174,5 +145,5 @@ pub fn ask_the_frog() {
     none => let_go()
   }
 
-  say(wording.advice(game.rosette, given))
+  notice.show(wording.advice(game.rosette, given))
 }

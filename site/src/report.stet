@@ -1,15 +1,15 @@
 // What the page has to tell the player about the attempt.
 import icons { Icon }
 import ./game
-import ./hand
 import ./hint
 import ./hint_card { HintCard }
+import ./notice
 import ./picker
 import ./step
 import ./step_card { StepCard }
 
 pub view Report() {
-  <p class="notice" role="alert">{hand.notice}</p>
+  <p class="notice" role="alert">{notice.text}</p>
   <div class="report" role="status">
     if game.is_won { <Success/> } else if game.weather == :settled { <Shortfall/> }
     if hint.traced is some(cell) { <HintCard cell={cell}/> }

@@ -1,4 +1,4 @@
-// The words that the page uses for cells, hints, and moves that can't be made.
+// The words that the page uses for cells, notices and hints.
 import ./rules/advice { Advice }
 import ./rules/attempt { Attempt, Refusal }
 import ./rules/findings { Finding, findings }
@@ -55,6 +55,10 @@ pub table refusal(reason: Refusal) -> Str {
   :never_given     => "This ring was given no leaf of that height."
 }
 
+pub const mark_from_another_ring = "Mark a cell from its own ring's stacks."
+pub const no_single_mark = "No bare cell has just one mark."
+pub const too_early_for_rain = "It can only rain once every cell has a leaf."
+
 pub fn took_back(rosette: Rosette, cell: Cell, height: Height) -> Text {
   "Took back the {height} from {cell_name(rosette, cell)}."
 }
@@ -63,6 +67,15 @@ pub fn placed_marks(placed: Int, left_bare: Int) -> Text {
   done = "Placed {placed.with_noun("leaf", "leaves")}."
   if left_bare == 0 { return done }
   "{done} The supply had none left for {left_bare.with_noun("marked cell", "marked cells")}."
+}
+
+pub fn advice(rosette: Rosette, given: Advice?) -> Text {
+  match given {
+    some(:take_back(cell)) =>
+      "The frog takes back the leaf at {cell_name(rosette, cell)}. It doesn't belong there."
+    some(:place(cell, height)) => "The frog puts a {height} at {cell_name(rosette, cell)}."
+    none => "The frog wouldn't change a thing."
+  }
 }
 
 pub fn describe_route(attempt: Attempt, route: [Cell]) -> Text {
@@ -134,13 +147,4 @@ fn dry_mark_hint(finding: Finding, is_complete: Bool) -> (Text, Text) {
 // While some cells are bare, one of them could still open a lower way out.
 fn lowest_escape(finding: Finding, is_complete: Bool) -> Text {
   "its lowest escape {if is_complete { "is" } else { "so far is" }} at {finding.escape.barrier}"
-}
-
-pub fn advice(rosette: Rosette, given: Advice?) -> Text {
-  match given {
-    some(:take_back(cell)) =>
-      "The frog takes back the leaf at {cell_name(rosette, cell)}. It doesn't belong there."
-    some(:place(cell, height)) => "The frog puts a {height} at {cell_name(rosette, cell)}."
-    none => "The frog wouldn't change a thing."
-  }
 }
