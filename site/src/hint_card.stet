@@ -7,19 +7,19 @@ import ./side_view { SideView }
 import ./wording
 
 pub view HintCard(cell: Cell) {
-  (title, detail) = wording.hint(game.attempt, cell)
+  words = wording.hint(game.attempt, cell, hint.finding?.escape)
 
   <div class="hint" class.leak={hint.finding?.outcome() == :leaks}>
     <div id="hint-words">
       <header>
-        <h3>{title}</h3>
+        <h3>{words.title}</h3>
         <small>{wording.cell_name(game.rosette, cell)}</small>
         <button class="ghost icon small" aria-label="Close the hint" on.click={hint.close()}>
           <Icon name={icons.x}/>
         </button>
       </header>
       <div class="detail">
-        <p>{detail}</p>
+        <p>{words.sentence}</p>
         <button class="next" aria-label="Go to the next hint" on.click={hint.show_next()}>
           "Next"
         </button>

@@ -1,9 +1,9 @@
 // The words that the page uses for cells, notices and hints.
 import ./rules/advice { Advice }
 import ./rules/attempt { Attempt, Refusal }
-import ./rules/findings { Finding, findings }
+import ./rules/findings { Finding }
 import ./rules/rosette { Cell, Ring, Rosette, ring_of }
-import ./rules/routes { Height, tallest }
+import ./rules/routes { Escape, Height, tallest }
 
 pub fn ring_name(rosette: Rosette, ring: Ring) -> Text {
   if ring == rosette.rim { return "Rim" }
@@ -82,66 +82,74 @@ pub fn describe_route(attempt: Attempt, route: [Cell]) -> Text {
   "The route: {route.map(cell => cell_name(attempt.puzzle.rosette, cell)).join(", ")}, and out"
 }
 
-// A hint's title and its explanation.
-pub fn hint(attempt: Attempt, cell: Cell) -> (Text, Text) {
-  claim (result.0 == "Too tall a leaf")
+pub data HintWords { title: Text, sentence: Text }
+
+// `escape` is the cell's lowest way out, if it has one yet.
+pub fn hint(attempt: Attempt, cell: Cell, escape: Escape?) -> HintWords {
+  claim (result.title == "Too tall a leaf")
     == (attempt.leaves[cell] is some(leaf)
       and attempt.puzzle.clues[cell] is some(clue)
       and leaf + clue > 6)
 
-  height = attempt.leaves[cell]
-    else return (
-      "Nothing to trace yet",
-      "Give this cell a leaf, and a hint can follow its water out.",
-    )
-
-  if attempt.puzzle.clues[cell] is some(depth) and height + depth > tallest {
-    return (
-      "Too tall a leaf",
-      "This tadpole needs water {depth} deep, and water can't stand above {tallest}, so its leaf can be {tallest - depth} at most.",
-    )
+  height = attempt.leaves[cell] else return HintWords {
+    title: "Nothing to trace yet",
+    sentence: "Give this cell a leaf, and a hint can follow its water out.",
   }
 
-  finding = findings(attempt)[cell]
-    else return (
-      "No way out yet",
-      "A hint only crosses leaves that are in place, and none lead from here to the rim.",
-    )
+  if attempt.puzzle.clues[cell] is some(depth) and height + depth > tallest {
+    return HintWords {
+      title: "Too tall a leaf",
+      sentence: "This tadpole needs water {depth} deep, and water can't stand above {tallest}, so its leaf can be {tallest - depth} at most.",
+    }
+  }
 
-  if finding.wanted == 0 {
+  (some(wanted), some(way_out)) = (attempt.puzzle.clues[cell], escape) else return HintWords {
+    title: "No way out yet",
+    sentence: "A hint only crosses leaves that are in place, and none lead from here to the rim.",
+  }
+
+  finding = Finding { cell, height, wanted, escape: way_out }
+  if wanted == 0 {
     dry_mark_hint(finding, attempt.is_complete())
   } else {
     tadpole_hint(finding, attempt.is_complete())
   }
 }
 
-fn tadpole_hint(finding: Finding, is_complete: Bool) -> (Text, Text) {
+fn tadpole_hint(finding: Finding, is_complete: Bool) -> HintWords {
   // No wall could hold water any higher, so the player is never sent to build one.
   proved require finding.height + finding.wanted <= tallest
 
   needs = "This tadpole needs the water to stand at {finding.height + finding.wanted}"
   lowest = lowest_escape(finding, is_complete)
   match finding.outcome() {
-    :leaks => ("A leak", "{needs}, but it escapes at {finding.escape.barrier}.")
-    :met => (if is_complete { "Just right" } else { "Right so far" }, "{needs}, and {lowest}.")
-    :too_deep =>
-      (if is_complete { "Too deep" } else { "Too deep so far" }, "{needs}, but {lowest}.")
+    :leaks => HintWords {
+      title: "A leak",
+      sentence: "{needs}, but it escapes at {finding.escape.barrier}.",
+    }
+    :met => HintWords {
+      title: if is_complete { "Just right" } else { "Right so far" },
+      sentence: "{needs}, and {lowest}.",
+    }
+    :too_deep => HintWords {
+      title: if is_complete { "Too deep" } else { "Too deep so far" },
+      sentence: "{needs}, but {lowest}.",
+    }
   }
 }
 
-fn dry_mark_hint(finding: Finding, is_complete: Bool) -> (Text, Text) {
+fn dry_mark_hint(finding: Finding, is_complete: Bool) -> HintWords {
   if finding.outcome() == :met {
-    return (
-      "It drains",
-      "Nothing on this route is taller than {finding.height}, so the leaf stays dry.",
-    )
+    return HintWords {
+      title: "It drains",
+      sentence: "Nothing on this route is taller than {finding.height}, so the leaf stays dry.",
+    }
   }
 
-  title = if is_complete { "Under water" } else { "Under water so far" }
-  (
-    title,
-    "To stay dry, this leaf needs a way out at {finding.height}, but {lowest_escape(finding, is_complete)}.",
-  )
+  HintWords {
+    title: if is_complete { "Under water" } else { "Under water so far" },
+    sentence: "To stay dry, this leaf needs a way out at {finding.height}, but {lowest_escape(finding, is_complete)}.",
+  }
 }
 
 // While some cells are bare, one of them could still open a lower way out.

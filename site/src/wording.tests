@@ -1,3 +1,4 @@
+import ./rules/findings { findings }
 import ./rules/plants { whole_trail }
 
 // Places these heights in turn, wherever the supply allows.
@@ -15,8 +16,9 @@ const trail_puzzles = whole_trail().map(plant => plant.puzzle())
 test "no hint names a number above 6" (moves: List<(u8, Height)>) {
   for puzzle in trail_puzzles {
     attempt = partly_filled(Attempt(puzzle), moves)
+    found = findings(attempt)
     for cell in puzzle.clue_cells() {
-      (_, sentence) = hint(attempt, cell)
+      sentence = hint(attempt, cell, found[cell]?.escape).sentence
       numbers =
         sentence.replace(",", "").replace(".", "").words().list().filter_map(word => word.to_int())
       expect numbers.all(number => number <= 6)
