@@ -105,13 +105,6 @@ task hear_every_press {
   }, capture: true)
 }
 
-// If the keyboard or another tab changes the plant, the leaf in hand may no longer be there.
-task drop_stale_leaf {
-  restart on game.attempt
-
-  cancel()
-}
-
 pub view CarriedLeaf() {
   leaf = @carried else return
   (x, y) = @position else return

@@ -2,6 +2,8 @@
 import router
 import storage
 import extra/undo as undo_history
+import ./drag
+import ./notice
 import ./rules/attempt { Attempt }
 import ./rules/findings { findings, is_solved }
 import ./rules/overflow
@@ -12,6 +14,7 @@ import ./rules/routes { Height }
 import ./rules/steps { Step }
 import ./rules/water
 import ./sound
+import ./step
 
 const shower_length = 2.5s
 
@@ -25,9 +28,6 @@ pub var plant = plant_in_address()
 pub var attempt = @progress.resume(@plant, @plant.puzzle())
 pub var weather = weather_on_arrival()
 var history = undo_history.History<Attempt>.new()
-
-// This goes up whenever the attempt changes, even back to what it once was.
-pub var revision = 0
 
 pub live rosette = @attempt.puzzle.rosette
 pub live can_undo = @history.can_undo()
@@ -69,10 +69,9 @@ fn catch_up() {
 }
 
 fn take_up(take resumed: Attempt) {
-  dry_off()
+  end_what_lasts_until_a_move()
   @history.clear()
   @attempt = resumed
-  @revision += 1
   @weather = weather_on_arrival()
 }
 
@@ -125,10 +124,10 @@ pub fn swap(a: Cell, b: Cell) {
   move_on_to(next)
 }
 
-pub fn make(step: Step) {
+pub fn make(shown: Step) {
   var next = @attempt
-  step.make(edit next) catch _ { panic("a step is never refused") }
-  if step.leaf() is some(height) { sound.leaf(height) }
+  shown.make(edit next) catch _ { panic("a step is never refused") }
+  if shown.leaf() is some(height) { sound.leaf(height) }
   move_on_to(next)
 }
 
@@ -150,15 +149,19 @@ fn move_on_to(take next: Attempt) {
 }
 
 fn after_move() {
-  @revision += 1
-  dry_off()
+  end_what_lasts_until_a_move()
   (played, latest) = (@plant, @attempt)
   @saved.change(it => it.keep(played, latest))
 }
 
-fn dry_off() {
+// Each of these is about the leaves and marks as they were. So any change to those ends it for
+// good, whether that comes from a move, Undo, Redo, another tab or going to another plant.
+fn end_what_lasts_until_a_move() {
   rain.stop()
   @weather = :dry
+  notice.clear()
+  step.close()
+  drag.cancel()
 }
 
 pub action rain() {
