@@ -1,7 +1,7 @@
 // The plant. It's painted on a canvas, and has a clear button over each cell, for the pointer, the
 // keyboard and screen readers.
 import browser
-import ./drag
+import ./drag { DragButton }
 import ./game
 import ./hand
 import ./hint
@@ -31,7 +31,8 @@ view CellButton(cell: Cell) {
   radius = cell_radius(game.rosette)
   water = if game.weather == :settled { ", water {game.depths[cell]} deep" } else { "" }
 
-  <button
+  <DragButton
+    source={drag.from_cell(cell)}
     id="cell-{cell}"
     class="plain"
     class.movable={game.is_movable(cell)}
@@ -42,13 +43,9 @@ view CellButton(cell: Cell) {
     style.top="{50.0 + percent(top.y)}%"
     style.width="{percent(2.0 * half_width * radius)}%"
     style.height="{percent(2.0 * tilt * radius)}%"
-    on.click={if drag.is_plain_click(event) { choose(cell) }}
+    on.choose={choose(cell)}
     on.keyup={if event.key == "Tab" and hand.held is none { hand.select(cell) }}
-    on.pointerdown={drag.start_from_cell(cell, event)}
-    on.pointermove={drag.follow(event)}
-    on.pointerup={drag.finish(event)}
-    on.pointercancel={drag.cancel()}
-  ></button>
+  />
 }
 
 fn choose(cell: Cell) {

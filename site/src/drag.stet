@@ -10,110 +10,157 @@ import ./rules/rosette { Cell, ring_of }
 // A press that strays less than this many pixels is still a click.
 const slack = 8.0
 
-// A press on an empty stack, or on a bare or rooted cell, has no leaf to carry.
-data Press { pointer: Int, leaf: Leaf?, from: Cell?, x: F64, y: F64 }
+// What a press can begin on. A cell is fixed if it's bare or rooted.
+pub type Source = stack(Leaf) | empty_stack | placed_leaf(Leaf, Cell) | fixed_cell
 
-var press: Press? = none
+data Point { x: F64, y: F64 }
+data Grip { pointer: Int, source: Source, start: Point }
 
-// Where the pointer is, once the press has become a drag.
-var position: (F64, F64)? = none
+// How far the latest press has got. The browser follows even a drag with a click on the button
+// where it began, so a press that's over says how it ended.
+type Press =
+  // Nothing is pressed, and a click counts.
+  | idle
+  // It hasn't strayed, so it may still be a click.
+  | down(Grip)
+  | dragging(Grip, Point)
+  // It ended as a drag.
+  | dropped
+  // It was cut short by a second finger, a move, Escape or the browser.
+  | interrupted
 
-// The browser follows even a drag with a click on the button where it began. This is true once the
-// latest press can't count as one, since it was dragged or interrupted, or was a second finger.
-var is_spoiled = false
+var press = Press.idle
 
-pub live carried: Leaf? = if @position is none { none } else { @press?.leaf }
+live is_click_ignored = @press is :dropped | :interrupted
 
-pub fn start_from_supply(leaf: Leaf, event: PointerEvent) {
-  start(if hand.is_in_supply(leaf) { leaf } else { none }, none, event)
+pub live carried: Leaf? = if @press is :dragging(grip, _) { grip.source.leaf() } else { none }
+
+pub fn from_stack(leaf: Leaf) -> Source {
+  if hand.is_in_supply(leaf) { :stack(leaf) } else { :empty_stack }
 }
 
-pub fn start_from_cell(cell: Cell, event: PointerEvent) {
-  height = if game.is_movable(cell) { game.attempt.leaves[cell] } else { none }
-  start(height.map(found => Leaf { ring: ring_of(cell), height: found }), cell, event)
-}
-
-fn start(leaf: Leaf?, from: Cell?, event: PointerEvent) {
-  if @is_spoiled or event.button != 0 { return }
-  if @position is not none and @press?.pointer != event.id { return }
-  @press = Press { pointer: event.id, leaf, from, x: event.client_x, y: event.client_y }
-  @position = none
-}
-
-pub fn follow(event: PointerEvent) {
-  held = @press else return
-  if held.pointer != event.id { return }
-  if @position is none and (event.client_x - held.x).hypot(event.client_y - held.y) < slack {
-    return
-  }
-
-  if @position is none and held.leaf is not none { hand.let_go() }
-  @position = (event.client_x, event.client_y)
-}
-
-pub fn finish(event: PointerEvent) {
-  held = @press else return
-  if held.pointer != event.id { return }
-  was_dragged = @position is not none
-  cancel()
-  @is_spoiled = was_dragged
-  if not was_dragged { return }
-  target = cell_under(event.client_x, event.client_y) else cell_near(event.client_x, event.client_y)
-  match (held.leaf, held.from) {
-    (some(leaf), some(from)) => hand.move_leaf(leaf, from, target)
-    (some(leaf), none) => if target is some(cell) { hand.put(leaf, cell) }
-    (none, none) => notice.show_refusal(:none_left)
-
-    // A click that slips on a bare or rooted cell still counts, but a drag never changes a mark.
-    (none, some(_)) => @is_spoiled = hand.is_pencil_on and hand.held is not none
+pub fn from_cell(cell: Cell) -> Source {
+  if game.is_movable(cell) and game.attempt.leaves[cell] is some(height) {
+    :placed_leaf(Leaf { ring: ring_of(cell), height }, cell)
+  } else {
+    :fixed_cell
   }
 }
 
+fn Source.leaf(self) -> Leaf? {
+  match self {
+    :stack(leaf) | :placed_leaf(leaf, _) => leaf
+    :empty_stack | :fixed_cell => none
+  }
+}
+
+// A cell's or a stack's button. It's chosen by a click or a key, and not by the end of a drag.
+pub view DragButton(source: Source, on.choose, children: view(), ...button) {
+  <button
+    on.click={if is_from_keyboard(event) or not @is_click_ignored { on.choose() }}
+    on.pointerdown={start(source, event)}
+    on.pointermove={follow(event)}
+    on.pointerup={finish(event)}
+    on.pointercancel={cancel()}
+    ...
+  >
+    children()
+  </button>
+}
+
+fn is_from_keyboard(click: PointerEvent) -> Bool { click.click_count == 0 }
+
+fn point_of(event: PointerEvent) -> Point { Point { x: event.client_x, y: event.client_y } }
+
+// Each press starts afresh, unless it's a second finger, which is for zooming. That may land
+// anywhere, so this listens to the whole page, and hears a press before its button does.
+task hear_every_press {
+  document.on_pointerdown(event => {
+    if not event.is_primary {
+      @press = :interrupted
+    } else if @press is :dropped | :interrupted {
+      @press = :idle
+    }
+  }, capture: true)
+}
+
+fn start(source: Source, event: PointerEvent) {
+  if event.button != 0 or @press is :interrupted { return }
+  if @press is :dragging(grip, _) and grip.pointer != event.id { return }
+  @press = :down(Grip { pointer: event.id, source, start: point_of(event) })
+}
+
+fn follow(event: PointerEvent) {
+  at = point_of(event)
+  match @press {
+    :down(grip) if grip.pointer == event.id => {
+      if (at.x - grip.start.x).hypot(at.y - grip.start.y) < slack { return }
+      if grip.source.leaf() is not none { hand.let_go() }
+      @press = :dragging(grip, at)
+    }
+    :dragging(grip, _) if grip.pointer == event.id => @press = :dragging(grip, at)
+    else => {}
+  }
+}
+
+fn finish(event: PointerEvent) {
+  match @press {
+    :down(grip) if grip.pointer == event.id => @press = :idle
+    :dragging(grip, _) if grip.pointer == event.id => {
+      @press = if is_slipped_click(grip.source) { :idle } else { :dropped }
+      drop_at(grip.source, point_of(event))
+    }
+    else => {}
+  }
+}
+
+// A click that slips on a fixed cell still counts, unless it would mark it, which no drag does.
+fn is_slipped_click(source: Source) -> Bool {
+  source is :fixed_cell and not (hand.is_pencil_on and hand.held is not none)
+}
+
+fn drop_at(source: Source, at: Point) {
+  target = cell_under(at) else cell_near(at)
+  match source {
+    :stack(leaf) => if target is some(cell) { hand.put(leaf, cell) }
+    :empty_stack => notice.show_refusal(:none_left)
+    :placed_leaf(leaf, from) => hand.move_leaf(leaf, from, target)
+    :fixed_cell => {}
+  }
+}
+
+// The leaf stays where it was.
 pub fn cancel() {
-  if @press is not none { @is_spoiled = true }
-  @press = none
-  @position = none
+  if @press is :down(_) | :dragging(_, _) { @press = :interrupted }
 }
-
-// A click from the keyboard has no count, and never follows a drag.
-pub fn is_plain_click(event: PointerEvent) -> Bool { event.click_count == 0 or not @is_spoiled }
 
 // A tall leaf hides part of the cells behind it, so this asks which one a click would reach.
-fn cell_under(x: F64, y: F64) -> Cell? {
-  id = try document.element_from_point(x, y)?.id
+fn cell_under(at: Point) -> Cell? {
+  id = try document.element_from_point(at.x, at.y)?.id
   game.rosette.cells().first_where(cell => id == "cell-{cell}")
 }
 
 // A drop on the wall between two leaves isn't a miss, and goes to the nearest.
-fn cell_near(x: F64, y: F64) -> Cell? {
+fn cell_near(at: Point) -> Cell? {
   var nearest: Cell? = none, least = 0.8
   for cell in game.rosette.cells() {
     box = page.rect("#cell-{cell}") else continue
-    distance = (box.x + box.width / 2.0 - x).hypot(box.y + box.height / 2.0 - y) / box.width
+    distance = (box.x + box.width / 2.0 - at.x).hypot(box.y + box.height / 2.0 - at.y) / box.width
     if distance < least { (nearest, least) = (cell, distance) }
   }
 
   nearest
 }
 
-// Each press starts afresh, unless it's a second finger, which is for zooming. That may land
-// anywhere, so this listens to the whole page, and hears a press before its button does.
-task hear_every_press {
-  document.on_pointerdown(event => {
-    @is_spoiled = not event.is_primary
-    if @is_spoiled { cancel() }
-  }, capture: true)
-}
-
 pub view CarriedLeaf() {
-  leaf = @carried else return
-  (x, y) = @position else return
+  :dragging(grip, at) = @press else return
+  leaf = grip.source.leaf() else return
 
   <span
     class="leaf carried height-{leaf.height}"
     aria-hidden="true"
-    style.left="{x}px"
-    style.top="{y}px"
+    style.left="{at.x}px"
+    style.top="{at.y}px"
   >
     "{leaf.height}"
   </span>

@@ -1,5 +1,5 @@
 // The leaves that each ring still has to place, in a stack for each height.
-import ./drag
+import ./drag { DragButton }
 import ./game
 import ./hand { Leaf }
 import ./picture/colors { bed_of }
@@ -78,19 +78,16 @@ view RingIcon(ring: Ring) {
 }
 
 view Stack(leaf: Leaf, left: Int) {
-  <button
+  <DragButton
+    source={drag.from_stack(leaf)}
     class="plain leaf-stack"
     class.spent={left == 0}
     class.penciling={hand.is_pencil_on}
     aria-label="{wording.ring_name(game.rosette, leaf.ring)}, height {leaf.height}: {left} left"
     aria-pressed={hand.held == leaf}
-    on.click={if drag.is_plain_click(event) { hand.choose_leaf(leaf) }}
-    on.pointerdown={drag.start_from_supply(leaf, event)}
-    on.pointermove={drag.follow(event)}
-    on.pointerup={drag.finish(event)}
-    on.pointercancel={drag.cancel()}
+    on.choose={hand.choose_leaf(leaf)}
   >
     <span class="leaf height-{leaf.height}">"{leaf.height}"</span>
     <small>"×{left}"</small>
-  </button>
+  </DragButton>
 }
