@@ -1,4 +1,5 @@
 @import "stet/look";
+@import "./layouts.css";
 
 @palette { color: #3fbf8f }
 
@@ -43,21 +44,11 @@ body { margin: 0; background: var(--bark); }
 .height-5 { --leaf: #a9c852; }
 .height-6 { --leaf: #58b368; }
 
-/* On a wide screen the plant fills the window, beside a panel. */
+/* The page's frame. layouts.css says where its parts go. */
 
-.game {
-  position: relative;
-  display: grid;
-  grid-template: "stage masthead" auto "stage panel" minmax(0, 1fr) / 1fr 25rem;
-  height: 100dvh;
-  background: var(--bark);
-  color: var(--cream);
-}
-
-.stage { grid-area: stage; }
+.game { position: relative; background: var(--bark); color: var(--cream); }
 
 .masthead {
-  grid-area: masthead;
   display: flex;
   align-items: center;
   min-height: 3.3rem;
@@ -68,12 +59,10 @@ body { margin: 0; background: var(--bark); }
 .masthead h1 { margin: 0 auto 0 0; font-size: 1.1rem; letter-spacing: 0; }
 
 .panel {
-  grid-area: panel;
   display: flex;
   flex-direction: column;
   gap: 0.7rem;
   padding: 1rem 1.2rem;
-  overflow-y: auto;
 }
 
 .intro hgroup p {
@@ -88,65 +77,20 @@ body { margin: 0; background: var(--bark); }
 .intro h2 { font-family: var(--font-heading); font-size: 1.75rem; line-height: 1.15; }
 .lesson { margin-top: 0.3rem; color: var(--faint); line-height: 1.45; }
 
-/* On a tall or narrow one the supply comes straight under the plant, and the lesson comes last,
-   unless app.stet puts it above the plant. */
+/* The card of a hint or a step, each of which sets its own --tone. */
 
-@media (max-width: 50rem) and (orientation: portrait), (width < 40rem) {
-  .game {
-    grid-template: "masthead" auto "intro" auto "stage" var(--stage-height) "panel" auto / 100%;
-    align-content: start;
-    height: auto;
-    --stage-height: min(100vw, max(58dvh, 15rem));
-    --room-under-stage: 0.5rem;
-  }
-
-  .panel { gap: 0.55rem; padding: 0.6rem 0.7rem 1.5rem; overflow: visible; }
-  .masthead { min-height: 2.9rem; padding: 0 0.2rem 0 0.7rem; }
-  .masthead h1 { font-size: 1rem; line-height: 1; }
-  .intro { order: 1; margin-top: 0.4rem; }
-  .intro h2 { font-size: 1.35rem; }
-
-  /* There it takes some of its room from the foliage. */
-  .game > .intro {
-    z-index: 1;
-    grid-area: intro;
-    margin: 0 0 calc(-0.075 * var(--stage-height));
-    padding: 0.2rem 0.7rem 0.3rem;
-    background: var(--bark);
-  }
-
-  .game > .intro hgroup { display: flex; align-items: baseline; gap: 0.5rem; }
-  .game > .intro hgroup p { font-size: 0.7rem; }
-  .game > .intro h2 { font-size: 1rem; }
-  .game > .intro .lesson { margin: 0; font-size: 0.85rem; line-height: 1.25; }
+.explanation {
+  display: grid;
+  gap: 0.35rem;
+  padding: 0.45rem 0.5rem 0.7rem 0.9rem;
+  border-radius: 0.8rem;
+  background: var(--well);
 }
 
-/* Once the plant is complete its stacks are all empty, so app.stet may put them after the buttons. */
-
-.game.rain-first .supply { display: contents; }
-.rain-first :is(.lead, .tools, .main-buttons) { order: -1; }
-.rain-first.stretched { padding-bottom: 100dvh; }
-
-@media (max-height: 32rem) {
-  .panel { padding-top: 0.5rem; }
-  .intro { order: 1; }
-}
-
-/* Where the panel doesn't all fit, a notice goes on the foliage at the foot of the plant. */
-
-@media (max-width: 50rem) and (orientation: portrait), (width < 40rem), (max-height: 40rem) {
-  .game .notice:not(:empty) {
-    position: absolute;
-    grid-area: stage;
-    inset: auto 0 calc(-1 * var(--room-under-stage, 0rem));
-    padding: 0.1rem 0.7rem;
-    background: var(--night);
-    font-size: 0.8rem;
-    line-height: 1.2;
-    text-align: center;
-    pointer-events: none;
-  }
-}
+.explanation header { display: flex; align-items: center; }
+.explanation h3 { margin: 0; color: var(--tone); font-size: 1rem; }
+.explanation small { color: var(--faint); }
+.explanation p { line-height: 1.4; }
 
 dialog { background: var(--bark); color: var(--cream); }
 dialog h2 { font-family: var(--font-heading); font-size: 1.5rem; }

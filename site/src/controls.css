@@ -20,19 +20,3 @@
 #rain:disabled { color: var(--faint); opacity: 0.75; }
 #rain.bright { background: linear-gradient(#8be3fb, #4bbde8); color: #06304d; }
 .main-buttons button:enabled:hover { filter: brightness(1.12); }
-
-/* Where the panel doesn't all fit, as in style.css, they share one row. */
-
-@media (max-width: 50rem) and (orientation: portrait), (width < 40rem), (max-height: 40rem) {
-  .main-buttons { flex-wrap: nowrap; gap: 0.35rem; }
-  .main-buttons :global(svg) { display: none; }
-
-  .main-buttons button, #rain {
-    flex: 1 1 auto;
-    min-height: 2.75rem;
-    padding: 0 0.5rem;
-    font-size: 0.92rem;
-    line-height: 1.1;
-    white-space: normal;
-  }
-}

@@ -9,7 +9,7 @@ import ./wording
 pub view HintCard(cell: Cell) {
   words = wording.hint(game.attempt, cell, hint.finding?.escape)
 
-  <div class="hint" class.leak={hint.finding?.outcome() == :leaks}>
+  <div class="explanation hint" class.leak={hint.finding?.outcome() == :leaks}>
     <div id="hint-words">
       <header>
         <h3>{words.title}</h3>

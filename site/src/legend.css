@@ -1,5 +1,4 @@
 .legend {
-  order: 2;
   display: grid;
   grid-template-columns: 3.4rem 1fr;
   align-items: center;

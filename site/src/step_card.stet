@@ -9,7 +9,7 @@ import ./wording
 pub view StepCard(shown: Step) {
   paragraphs = explaining.paragraphs(game.attempt, shown)
 
-  <div id="step-words" class="step" class.chain={paragraphs.size > 1}>
+  <div id="step-words" class="explanation step" class.chain={paragraphs.size > 1}>
     <header>
       <h3>{explaining.title(shown)}</h3>
       if shown.cell() is some(cell) {

@@ -29,12 +29,6 @@
   white-space: normal;
 }
 
-/* On the narrowest phones, this keeps the prompt to two lines. */
-@media (width < 23rem) {
-  .prompt { font-size: 0.85rem; }
-  .pencil { flex-direction: column; justify-content: center; gap: 0.1rem; font-size: 0.8rem; line-height: 1; }
-}
-
 .ring {
   display: grid;
   grid-template-columns: 3.4rem 1fr;
