@@ -1,7 +1,7 @@
 import test_tabs { BrowserTab, TestColor, css, open_blank_tab, open_tab, wait }
 import ./playing {
   answer_to, cell, cell_numbers, color_in, let_it_rain, notice, open_calm, open_saved, stack,
-  wait_for_paint, window_sizes,
+  supply, wait_for_paint, window_sizes,
 }
 import ./rules/plants { whole_trail }
 import ./screens { Screen }
@@ -12,6 +12,21 @@ test "the address chooses the plant" {
   expect open_calm("/?plant=4").texts(css("h2")) == ["The spillway"]
   expect open_calm("/?plant=large-7").texts(css("h2")) == ["A large wild plant"]
   expect open_calm("/?plant=nonsense").texts(css("h2")) == ["First cup"]
+}
+
+test "the example in README.md goes as it says" {
+  tab = open_calm("/?plant=1")
+  expect tab.texts(css("h2")) == ["First cup"] and supply(tab) == ["3×3"]
+  expect tab.is_disabled("3 leaves to place")
+  for number in [1, 3, 5] {
+    tab.click(stack("Rim", 3))
+    tab.click(cell(number))
+  }
+
+  let_it_rain(tab)
+  expect tab.name_of(cell(0)) == "Heart: height 1, rooted, tadpole needs depth 2, water 2 deep"
+  expect tab.texts(css(".won h3, .won p, .won button"))
+    == ["Every pool is just right", "1 tadpole has a home.", "Next plant"]
 }
 
 test "the plant is painted" {
