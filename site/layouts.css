@@ -1,4 +1,4 @@
-/* Every layout of the page, and the windows that get it. No other file asks a window's size.
+/* Every layout of the page, and the windows that get it. No other file has a query on their size.
 
    wide      any window that isn't narrow     The plant fills the window, beside the panel.
    narrow    under 640px wide, or portrait    The panel goes under the plant, and the page scrolls.

@@ -24,7 +24,7 @@ type Press =
   // It hasn't strayed, so it may still be a click.
   | down(Grip)
   | dragging(Grip, Point)
-  // It ended as a drag.
+  // It ended as a drag, and not as a click that slipped.
   | dropped
   // It was cut short by a second finger, a move, Escape or the browser.
   | interrupted
